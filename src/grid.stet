@@ -1,0 +1,141 @@
+// One repeat of a weave. Its columns are the warp threads, or ends, and its rows are the weft
+// threads, or picks. Each cell says which of the two lies on top there.
+
+pub const max_side = 5
+
+pub type Side = Int where 1 <= it <= max_side
+pub type Place = Int where 0 <= it < max_side
+
+pub data Repeat { ends: Side, picks: Side }
+
+// The cells are packed into one word, since a count visits up to 2^25 grids. Bit
+// `max_side * pick + end` is set where the warp is on top.
+pub type Grid { pub readonly repeat: Repeat, pub readonly cells: u32 }
+  claim @cells & ~@repeat.mask() == 0
+
+// Multiplying a row by this copies it into every pick.
+const every_pick: u32 = 0b00001_00001_00001_00001_00001
+
+fn low_bits(count: Int) -> u32 {
+  require 0 <= count <= max_side * max_side
+
+  (u32(1) << count) - 1
+}
+
+// The cells that are inside the repeat.
+fn Repeat.mask(self) -> u32 { (low_bits(@ends) * every_pick) & low_bits(max_side * @picks) }
+
+pub fn Grid.is_warp_up(self, end: Place, pick: Place) -> Bool {
+  (@cells >> (max_side * pick + end)) & 1 == 1
+}
+
+// The grid with the weft on top everywhere.
+pub fn Grid.blank(repeat: Repeat) -> Grid {
+  claim result.repeat == repeat and result.cells == 0
+
+  Grid { repeat, cells: 0 }
+}
+
+fn Grid.with_cell(self, end: Place, pick: Place, is_up: Bool) -> Grid {
+  require end < @repeat.ends, pick < @repeat.picks
+  claim result.repeat == @repeat
+  claim every x in 0..max_side, y in 0..max_side {
+    result.is_warp_up(x, y) == if x == end and y == pick { is_up } else { @is_warp_up(x, y) }
+  } by bits
+
+  bit = u32(1) << (max_side * pick + end)
+  Grid { repeat: @repeat, cells: if is_up { @cells | bit } else { @cells & ~bit } }
+}
+
+pub fn Grid.filled_by(repeat: Repeat, is_up: pure fn(Place, Place) -> Bool) -> Grid {
+  claim result.repeat == repeat
+  claim every x in 0..repeat.ends, y in 0..repeat.picks { result.is_warp_up(x, y) == is_up(x, y) }
+
+  var grid = Grid.blank(repeat)
+  for pick in 0..repeat.picks {
+    invariant grid.repeat == repeat
+    invariant every x in 0..repeat.ends, y in 0..pick { grid.is_warp_up(x, y) == is_up(x, y) }
+
+    for end in 0..repeat.ends {
+      invariant grid.repeat == repeat
+      invariant every x in 0..repeat.ends, y in 0..pick { grid.is_warp_up(x, y) == is_up(x, y) }
+      invariant every x in 0..end { grid.is_warp_up(x, pick) == is_up(x, pick) }
+
+      grid = grid.with_cell(end, pick, is_up(end, pick))
+    }
+  }
+
+  grid
+}
+
+// Steps through the grids of a repeat in the order of their cells, starting from the blank one.
+pub fn Grid.successor(self) -> Grid? {
+  claim if result is some(next) { next.repeat == @repeat and next.cells > @cells }
+
+  // No grid is skipped.
+  claim every other: Grid {
+    if other.repeat == @repeat and other.cells > @cells {
+      result is some(next) and next.cells <= other.cells
+    }
+  }
+
+  mask = @repeat.mask()
+  if @cells == mask { return none }
+
+  // With the bits outside the repeat set, a carry runs through them to the next pick.
+  Grid { repeat: @repeat, cells: ((@cells | ~mask) + 1) & mask }
+}
+
+pub proof fn same_cells_are_equal(a: Grid, b: Grid) {
+  require a.repeat == b.repeat
+  require every x in 0..max_side, y in 0..max_side {
+    if x < a.repeat.ends and y < a.repeat.picks { a.is_warp_up(x, y) == b.is_warp_up(x, y) }
+  }
+
+  claim a.cells == b.cells by bits
+}
+
+// A repeat is written as ends by picks: "4x5".
+pub Repeat is Shown {
+  fn text(self) -> Text { "{@ends}x{@picks}" }
+}
+
+pub Repeat is FromText {
+  misfit = "must be ENDSxPICKS, each from 1 to 5, such as 4x4"
+
+  fn read(text: Str) -> Repeat? {
+    (ends, some(picks)) = text.cut('x') else return none
+    Repeat { ends: try read_side(ends), picks: try read_side(picks) }
+  }
+}
+
+fn read_side(text: Str) -> Side? { Side.of(try text.parse_digits(10)) }
+
+// A grid is written a pick at a time, with x where the warp is on top: "x./.x".
+pub Grid is Shown {
+  fn text(self) -> Text {
+    var text = ""
+    for pick in 0..@repeat.picks {
+      if pick > 0 { text.push('/') }
+      for end in 0..@repeat.ends {
+        text.push(if @is_warp_up(end, pick) { 'x' } else { '.' })
+      }
+    }
+
+    text
+  }
+}
+
+pub Grid is FromText {
+  misfit = "must be up to 5 rows of equal length, each up to 5 of x and ., such as xx./.xx/x.x"
+
+  fn read(text: Str) -> Grid? {
+    rows = text.split('/').list()
+    repeat = Repeat { ends: try Side.of((try rows.first()).size), picks: try Side.of(rows.size) }
+    if rows.any(row => row.size != repeat.ends or row.bytes.any(cell => cell is not 'x' | '.')) {
+      return none
+    }
+
+    Grid.filled_by(repeat, (end, pick) => rows[pick][end] == 'x')
+  }
+}
