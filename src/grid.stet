@@ -16,7 +16,7 @@ pub type Grid { pub readonly repeat: Repeat, pub readonly cells: u32 }
 // Multiplying a row by this copies it into every pick.
 const every_pick: u32 = 0b00001_00001_00001_00001_00001
 
-fn low_bits(count: Int) -> u32 {
+pub fn low_bits(count: Int) -> u32 {
   require 0 <= count <= max_side * max_side
 
   (u32(1) << count) - 1
@@ -27,6 +27,14 @@ fn Repeat.mask(self) -> u32 { (low_bits(@ends) * every_pick) & low_bits(max_side
 
 pub fn Grid.is_warp_up(self, end: Place, pick: Place) -> Bool {
   (@cells >> (max_side * pick + end)) & 1 == 1
+}
+
+// The ends that lie over a pick, with a bit for each.
+pub fn Grid.row(self, pick: Place) -> u32 {
+  claim result <= low_bits(@repeat.ends) by bits
+  claim every end in 0..max_side { has_bit32(result, end) == @is_warp_up(end, pick) } by bits
+
+  (@cells >> (max_side * pick)) & low_bits(max_side)
 }
 
 // The grid with the weft on top everywhere.

@@ -1,0 +1,40 @@
+// A slow and obvious model of the spec, which shares no code with the program. A cloth is a list of
+// picks, and a cell is true where the warp is on top.
+
+pub type Cloth = List<List<Bool>>
+
+pub fn all_cloths(ends: Int, picks: Int) -> List<Cloth> {
+  List.filled_by(
+    1 << (ends * picks),
+    n => List.filled_by(picks, y => List.filled_by(ends, x => (n >> (y * ends + x)) & 1 == 1)),
+  )
+}
+
+pub fn written(cloth: Cloth) -> Text {
+  cloth.map(row => row.map(is_up => if is_up { "x" } else { "." }).join("")).join("/")
+}
+
+pub fn parsed(text: Str) -> Cloth {
+  text.split('/').map(row => row.bytes.map(cell => cell == 'x'))
+}
+
+// Lifting a thread lifts those that lie on it. In a sound cloth, any one thread brings up them all.
+pub fn holds_together(cloth: Cloth) -> Bool {
+  ends = cloth[0].size
+  threads = ends + cloth.size
+  for first in 0..threads {
+    var lifted = List.filled_by(threads, thread => thread == first)
+    for _ in 0..threads {
+      for pick, row in cloth {
+        for end, is_up in row {
+          (upper, lower) = if is_up { (end, ends + pick) } else { (ends + pick, end) }
+          if lifted[lower] { lifted[upper] = true }
+        }
+      }
+    }
+
+    if lifted.has(false) { return false }
+  }
+
+  true
+}
