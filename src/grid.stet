@@ -37,6 +37,19 @@ pub fn Grid.row(self, pick: Place) -> u32 {
   (@cells >> (max_side * pick)) & low_bits(max_side)
 }
 
+// The picks that lie under an end, with a bit for each.
+pub fn Grid.column(self, end: Place) -> u32 {
+  claim result <= low_bits(@repeat.picks) by bits
+  claim every pick in 0..max_side { has_bit32(result, pick) == @is_warp_up(end, pick) } by bits
+
+  var picks: u32 = 0
+  for pick in 0..max_side {
+    if @is_warp_up(end, pick) { picks |= 1 << pick }
+  }
+
+  picks
+}
+
 // The grid with the weft on top everywhere.
 pub fn Grid.blank(repeat: Repeat) -> Grid {
   claim result.repeat == repeat and result.cells == 0

@@ -38,3 +38,21 @@ pub fn holds_together(cloth: Cloth) -> Bool {
 
   true
 }
+
+pub fn columns(cloth: Cloth) -> Cloth {
+  List.filled_by(cloth[0].size, x => cloth.map(row => row[x]))
+}
+
+// Walks each thread through two repeats. Returns none if a thread is never bound.
+pub fn longest_float(cloth: Cloth) -> Int? {
+  var longest = 0
+  for thread in cloth + columns(cloth) {
+    twice = thread + thread
+    for stretch in twice.chunks_by(is_up => is_up) {
+      if stretch.size == twice.size { return none }
+      longest = max(longest, stretch.size)
+    }
+  }
+
+  longest
+}
