@@ -56,3 +56,12 @@ pub fn longest_float(cloth: Cloth) -> Int? {
 
   longest
 }
+
+pub fn count_distinct(threads: Cloth) -> Int {
+  var seen: Cloth = []
+  for thread in threads {
+    if not seen.has(thread) { seen.push(thread) }
+  }
+
+  seen.size
+}

@@ -1,0 +1,68 @@
+// How to set up a loom for a grid. Ends that weave alike share a shaft, and picks that weave alike
+// share a treadle.
+import ./grid { Grid }
+
+// Shafts and treadles are counted from 0 here.
+pub data Draft {
+  shafts: Size,
+  threading: List<Size>,     // the shaft of each end
+  tie_up: List<List<Bool>>,  // for each treadle, whether it lifts each shaft
+  treadling: List<Size>,     // the treadle of each pick
+}
+
+pub fn Draft.treadles(self) -> Size { @tie_up.size }
+
+pub fn columns(grid: Grid) -> List<u32> {
+  List.filled_by(grid.repeat.ends, end => grid.column(end))
+}
+
+pub fn rows(grid: Grid) -> List<u32> { List.filled_by(grid.repeat.picks, pick => grid.row(pick)) }
+
+pub fn shafts_needed(grid: Grid) -> Size { Set.of(columns(grid)).size }
+pub fn treadles_needed(grid: Grid) -> Size { Set.of(rows(grid)).size }
+
+pub fn Draft.new(grid: Grid) -> Draft {
+  claim result.shafts == shafts_needed(grid) and result.treadles() == treadles_needed(grid)
+  claim result.threading.size == grid.repeat.ends and result.treadling.size == grid.repeat.picks
+  claim every shaft in result.threading { shaft < result.shafts }
+  claim every treadle in result.treadling { treadle < result.treadles() }
+  claim every lifts in result.tie_up { lifts.size == result.shafts }
+
+  // Each pick's treadle lifts exactly the ends that the grid has on top.
+  claim every end in 0..grid.repeat.ends, pick in 0..grid.repeat.picks {
+    result.tie_up[result.treadling[pick]][result.threading[end]] == grid.is_warp_up(end, pick)
+  }
+
+  shafts = group_alike(columns(grid))
+  treadles = group_alike(rows(grid))
+  Draft {
+    shafts: shafts.first_threads.size,
+    threading: shafts.group_of,
+    tie_up: treadles.first_threads.map(
+      pick => shafts.first_threads.map(end => grid.is_warp_up(end, pick))
+    ),
+    treadling: treadles.group_of,
+  }
+}
+
+data Groups { first_threads: List<Size>, group_of: List<Size> }
+
+// Groups are numbered in the order of their first threads, which gives a straight draw if it can.
+fn group_alike(threads: [u32]) -> Groups {
+  claim result.first_threads.size == Set.of(threads).size
+  claim result.group_of.size == threads.size
+  claim every first in result.first_threads { first < threads.size }
+  claim every at, group in result.group_of {
+    group < result.first_threads.size and threads[result.first_threads[group]] == threads[at]
+  }
+
+  kinds = Set.of(threads).keys()
+  Groups {
+    first_threads: kinds.map(kind => position(threads, kind)),
+    group_of: threads.map(thread => position(kinds, thread)),
+  }
+}
+
+fn position(threads: [u32], thread: u32) -> Size {
+  threads.find(thread) else panic("the threads and their kinds have the same members")
+}
