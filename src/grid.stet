@@ -89,6 +89,30 @@ pub fn Grid.filled_by(repeat: Repeat, is_up: pure fn(Place, Place) -> Bool) -> G
   grid
 }
 
+// The place that is `distance` further along, in a cloth that repeats after `size`.
+pub spec fn further(place: Int, distance: Int, size: Int) -> Int {
+  if place + distance < size { place + distance } else { place + distance - size }
+}
+
+// The same cloth, with its repeat starting `across` ends and `down` picks further along.
+pub fn Grid.shifted(self, across: Place, down: Place) -> Grid {
+  require across < @repeat.ends, down < @repeat.picks
+
+  claim result.repeat == @repeat
+  claim every x in 0..max_side, y in 0..max_side {
+    if x < @repeat.ends and y < @repeat.picks {
+      result.is_warp_up(x, y)
+        == @is_warp_up(further(x, across, @repeat.ends), further(y, down, @repeat.picks))
+    }
+  } by bits
+
+  first_ends = @cells & (low_bits(across) * every_pick)
+  slid = ((@cells ^ first_ends) >> across) | (first_ends << (@repeat.ends - across))
+  first_picks = slid & low_bits(max_side * down)
+  cells = (slid >> (max_side * down)) | (first_picks << (max_side * (@repeat.picks - down)))
+  Grid { repeat: @repeat, cells }
+}
+
 // Steps through the grids of a repeat in the order of their cells, starting from the blank one.
 pub fn Grid.successor(self) -> Grid? {
   claim if result is some(next) { next.repeat == @repeat and next.cells > @cells }

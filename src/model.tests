@@ -65,3 +65,28 @@ pub fn count_distinct(threads: Cloth) -> Int {
 
   seen.size
 }
+
+// The left edge becomes the top edge, and what was warp is now weft.
+pub fn quarter_turned(cloth: Cloth) -> Cloth {
+  columns(cloth).map(end => end.reversed().map(is_up => not is_up))
+}
+
+// Like a page: left becomes right, and what was under is now on top.
+pub fn turned_over(cloth: Cloth) -> Cloth {
+  cloth.map(pick => pick.reversed().map(is_up => not is_up))
+}
+
+// Each cloth of the same size that any run of shifts and turns leads to, starting with this one.
+pub fn copies(cloth: Cloth) -> List<Cloth> {
+  var found = Set.of([cloth]), waiting: List<Cloth> = [cloth]
+  while waiting.pop() is some(last) {
+    moved_up = last[1..] + last[..1]
+    moved_left = last.map(pick => pick[1..] + pick[..1])
+    for next in [moved_up, moved_left, quarter_turned(last), turned_over(last)] {
+      if not found.has(next) { waiting.push(next) }
+      found.add(next)
+    }
+  }
+
+  found.keys().filter(other => other.size == cloth.size)
+}
