@@ -21,6 +21,7 @@ pub spec fn has_float(grid: Grid, length: Int) -> Bool {
 
 // Returns none if a thread is never bound, so that its float has no end.
 pub fn longest_float(grid: Grid) -> Int? {
+  claim if result is some(longest) { 1 <= longest < max_side }
   claim every length: Int {
     has_float(grid, length) == if result is some(longest) { length <= longest } else { true }
   }
@@ -82,4 +83,16 @@ proof fn whole_repeat_is_endless(thread: u32, size: Side, length: Int) {
     prove (start + step) % size == at
     prove has_bit32(thread, (start + step) % size) == has_bit32(thread, start)
   }
+}
+
+proof fn longer_stretch_covers_repeat(thread: u32, size: Side, length: Int) {
+  about thread_has_float(thread, size, length)
+  claim if length >= max_side and thread_has_float(thread, size, length) {
+    thread_has_float(thread, size, max_side)
+  }
+}
+
+pub proof fn longest_stretch_to_check(grid: Grid, length: Int) {
+  claim has_float(grid, length)
+    == has_float(grid, if length < max_side { length } else { max_side })
 }

@@ -230,3 +230,12 @@ pub proof fn move_needs_no_larger_loom(a: Grid, move: Move, b: Grid) {
   alike_threads_stay_alike(former_ends(a, move), ends, picks, move.turn.inverts(), columns(b))
   alike_threads_stay_alike(former_picks(a, move), picks, ends, move.turn.inverts(), rows(b))
 }
+
+pub proof fn quarter_turn_exchanges_needs(a: Grid, b: Grid) {
+  require moves_to(a, Move { turn: :quarter_right, across: 0, down: 0 }, b)
+
+  claim shafts_needed(b) == treadles_needed(a) and treadles_needed(b) == shafts_needed(a)
+
+  move_needs_no_larger_loom(a, Move { turn: :quarter_right, across: 0, down: 0 }, b)
+  move_needs_no_larger_loom(b, Move { turn: :quarter_left, across: 0, down: 0 }, a)
+}
