@@ -90,3 +90,23 @@ pub fn copies(cloth: Cloth) -> List<Cloth> {
 
   found.keys().filter(other => other.size == cloth.size)
 }
+
+pub fn is_allowed(cloth: Cloth, shafts: Int, treadles: Int, float: Int) -> Bool {
+  count_distinct(cloth) <= treadles
+    and count_distinct(columns(cloth)) <= shafts
+    and longest_float(cloth) is some(longest)
+    and longest <= float
+    and holds_together(cloth)
+}
+
+pub fn count(ends: Int, picks: Int, shafts: Int, treadles: Int, float: Int) -> Int {
+  var seen = Set<Cloth>(), total = 0
+  for cloth in all_cloths(ends, picks) {
+    if not seen.has(cloth) and is_allowed(cloth, shafts, treadles, float) {
+      total += 1
+      seen.extend(copies(cloth))
+    }
+  }
+
+  total
+}
