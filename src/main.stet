@@ -1,5 +1,8 @@
 import cli
+import io
+import system
 import ./catalog { Catalog }
+import ./drawing
 import ./grid { Repeat }
 import ./limits { Limit, Limits }
 
@@ -13,7 +16,8 @@ data Options {
 }
 
 type Command =
-  | count  // count the distinct sound weaves
+  | count              // count the distinct sound weaves
+  | draw(number: Int)  // draw a weave, with its threading plan
 
 Options is cli.Cli {
   repeat as "-r --repeat SIZE",
@@ -27,11 +31,37 @@ fn Options.limits(self) -> Limits {
   Limits { repeat: @repeat, shafts: @shafts, treadles: @treadles, float: @float }
 }
 
-fn main() -> u8 {
-  options = cli.read<Options>("weaves") catch e { return cli.report(e) }
-  match options.command {
-    :count => Console.print("{Catalog(options.limits()).count()}")
+// The command line made sense, but there's no such weave.
+type NoWeave { reason: Text }
+
+fn draw(catalog: Catalog, number: Int) -> Text {
+  count = catalog.count()
+  grid = catalog.weave(number) else {
+    known = if count == 0 {
+      "none is within these limits"
+    } else {
+      "the numbers run from 1 to {count}"
+    }
+
+    fail NoWeave { reason: "there's no weave {number}: {known}" }
   }
 
+  drawing.page(number, count, grid)
+}
+
+fn answer(command: Command, catalog: Catalog) -> Text {
+  match command {
+    :count => "{catalog.count()}"
+    :draw(number) => draw(catalog, number)
+  }
+}
+
+fn main() -> u8 {
+  options = cli.read<Options>("weaves") catch e { return cli.report(e) }
+  text = answer(options.command, Catalog(options.limits())) catch e {
+    return io.report(1, "weaves: {system.unquoted_line(e.reason)}")
+  }
+
+  Console.print(text)
   0
 }

@@ -34,3 +34,59 @@ test "a loom may be larger than the repeat needs" with scenarios {
       == run_command("count {tweed_loom}")
   })
 }
+
+const twill_page = """
+  Weave 4 of 7: x..x/..xx/.xx./xx..
+  4 shafts, 4 treadles, longest float 2
+
+  . . . 4 . . . 4 . . . 4   o o . .
+  . . 3 . . . 3 . . . 3 .   . o o .
+  . 2 . . . 2 . . . 2 . .   . . o o
+  1 . . . 1 . . . 1 . . .   o . . o
+
+  ██░░░░████░░░░████░░░░██  1 . . .
+  ░░░░████░░░░████░░░░████  . 2 . .
+  ░░████░░░░████░░░░████░░  . . 3 .
+  ████░░░░████░░░░████░░░░  . . . 4
+  ██░░░░████░░░░████░░░░██  1 . . .
+  ░░░░████░░░░████░░░░████  . 2 . .
+  ░░████░░░░████░░░░████░░  . . 3 .
+  ████░░░░████░░░░████░░░░  . . . 4
+  ██░░░░████░░░░████░░░░██  1 . . .
+  ░░░░████░░░░████░░░░████  . 2 . .
+  ░░████░░░░████░░░░████░░  . . 3 .
+  ████░░░░████░░░░████░░░░  . . . 4
+
+  ██ warp on top   ░░ weft on top   o shaft lifted
+
+  Threading, left to right: 1 2 3 4
+  Treadle 1 lifts: 1 4
+  Treadle 2 lifts: 3 4
+  Treadle 3 lifts: 2 3
+  Treadle 4 lifts: 1 2
+  Treadling, bottom to top: 4 3 2 1
+  """
+
+test "draw prints a weave with its plan" with scenarios {
+  with_tool(() => {
+    expect run_command("draw 4 {tweed_loom}") == CommandResult { stdout: "{twill_page}\n" }
+  })
+}
+
+test "draw refuses a number that no weave has" with scenarios {
+  with_tool(() => {
+    for number in [-1, 0, 8] {
+      expect_refusal(
+        "draw {number} {tweed_loom}",
+        1,
+        "there's no weave {number}: the numbers run from 1 to 7",
+      )
+    }
+
+    expect_refusal(
+      "draw 1 -r 1x1 -s 4 -t 4 -f 2",
+      1,
+      "there's no weave 1: none is within these limits",
+    )
+  })
+}
