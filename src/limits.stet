@@ -4,13 +4,13 @@ import ./draft { shafts_needed, treadles_needed }
 import ./floats { has_float, longest_float }
 import ./grid { Grid, Repeat, max_side }
 import ./likeness
-import ./soundness { Threads, holds_together, loose_threads }
+import ./soundness { holds_together, loose_threads }
 
 pub type Limit = Int where it >= 1
 
 pub data Limits { repeat: Repeat, shafts: Limit, treadles: Limit, float: Limit }
 
-pub type Refusal = other_repeat | falls_apart(Threads) | long_float(Int) | loom_too_small
+pub type Refusal = other_repeat | falls_apart | long_float(Int) | loom_too_small
 
 spec fn Limits.is_good_cloth(self, grid: Grid) -> Bool {
   grid.repeat == @repeat and holds_together(grid) and not has_float(grid, @float + 1)
@@ -41,7 +41,7 @@ pub fn Limits.refusal(self, grid: Grid) -> Refusal? {
   claim (result is none) == @allows_either_way(grid)
 
   if grid.repeat != @repeat { return :other_repeat }
-  if loose_threads(grid) is some(threads) { return :falls_apart(threads) }
+  if loose_threads(grid) is not none { return :falls_apart }
 
   float = longest_float(grid) else panic("a weave that holds together binds every thread")
   proof floats.longest_stretch_to_check(grid, @float + 1)

@@ -16,8 +16,7 @@ test "each limit refuses a weave that is just over it" {
 
 test "no limits are generous enough for a weave that falls apart" {
   most = Int.max_value()
-  expect refusal_of(each(samples.double_cloth, "x", "xx/.."), most, most, most)
-    is some(:falls_apart(_))
+  expect refusal_of(each(samples.double_cloth, "x", "xx/.."), most, most, most) == :falls_apart
 }
 
 test "a square weave that only fits the loom sideways is turned" {

@@ -3,8 +3,9 @@ import io
 import system
 import ./catalog { Catalog }
 import ./drawing
-import ./grid { Repeat }
+import ./grid { Grid, Repeat }
 import ./limits { Limit, Limits }
+import ./lookup
 
 // Counts and draws the weaves that a loom can make.
 data Options {
@@ -18,6 +19,7 @@ data Options {
 type Command =
   | count              // count the distinct sound weaves
   | draw(number: Int)  // draw a weave, with its threading plan
+  | find(grid: Grid)   // give the number of a grid such as xx./.xx/x.x, where x is warp on top
 
 Options is cli.Cli {
   repeat as "-r --repeat SIZE",
@@ -31,28 +33,11 @@ fn Options.limits(self) -> Limits {
   Limits { repeat: @repeat, shafts: @shafts, treadles: @treadles, float: @float }
 }
 
-// The command line made sense, but there's no such weave.
-type NoWeave { reason: Text }
-
-fn draw(catalog: Catalog, number: Int) -> Text {
-  count = catalog.count()
-  grid = catalog.weave(number) else {
-    known = if count == 0 {
-      "none is within these limits"
-    } else {
-      "the numbers run from 1 to {count}"
-    }
-
-    fail NoWeave { reason: "there's no weave {number}: {known}" }
-  }
-
-  drawing.page(number, count, grid)
-}
-
 fn answer(command: Command, catalog: Catalog) -> Text {
   match command {
     :count => "{catalog.count()}"
-    :draw(number) => draw(catalog, number)
+    :draw(number) => drawing.page(number, catalog.count(), lookup.weave(catalog, number))
+    :find(grid) => "{lookup.number(catalog, grid)}"
   }
 }
 

@@ -90,3 +90,55 @@ test "draw refuses a number that no weave has" with scenarios {
     )
   })
 }
+
+test "find gives shifted and turned copies of a twill its number" with scenarios {
+  with_tool(() => {
+    for grid in ["x..x/..xx/.xx./xx..", "..xx/.xx./xx../x..x", "xx../.xx./..xx/x..x"] {
+      expect run_command("find {grid} {tweed_loom}") == CommandResult { stdout: "4\n" }
+    }
+  })
+}
+
+test "find takes an oblong grid either way round" with scenarios {
+  with_tool(() => {
+    upright = run_command("find xx../..xx/x.x. -r 4x3 -s 4 -t 3 -f 3")
+    expect upright.exit_code == 0
+    expect run_command("find .x./xx./..x/x.x -r 4x3 -s 4 -t 3 -f 3") == upright
+    expect_refusal(
+      "find x./.x/.. -r 3x2 -s 4 -t 4 -f 3",
+      1,
+      "it falls apart: row 3 can lift free of the rest",
+    )
+  })
+}
+
+test "find says why a grid has no number" with scenarios {
+  with_tool(() => {
+    expect_refusal("find x./.x {tweed_loom}", 1, "the grid is 2x2, but the repeat is 4x4")
+    expect_refusal(
+      "find x.../xxx./..x./x.xx {tweed_loom}",
+      1,
+      "it falls apart: column 1, column 3, row 1, row 3 can lift free of the rest",
+    )
+    expect_refusal(
+      "find x.../.x../..x./...x {tweed_loom}",
+      1,
+      "it has a float of 3, and the limit is 2",
+    )
+    expect_refusal(
+      "find xx./.xx/x.x -r 3x3 -s 2 -t 6 -f 2",
+      1,
+      "as a 3x3 repeat, it needs 3 shafts and 3 treadles",
+    )
+  })
+}
+
+test "find refuses what isn't a grid" with scenarios {
+  with_tool(() => {
+    expect_refusal(
+      "find xo/ox {tweed_loom}",
+      2,
+      "GRID must be up to 5 rows of equal length, each up to 5 of x and ., such as xx./.xx/x.x (see --help)",
+    )
+  })
+}
