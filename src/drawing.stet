@@ -36,6 +36,7 @@ fn shaft_lines(draft: Draft) -> List<Text> {
 
 // The cloth, with the treadling on its right.
 fn cloth_lines(grid: Grid, draft: Draft) -> List<Text> {
+  ends = grid.repeat.ends * repeats_shown(grid.repeat.ends)
   List.filled_by(grid.repeat.picks * repeats_shown(grid.repeat.picks), line => {
     pick = line % grid.repeat.picks
     treadles = List.filled_by(draft.treadles(), each => if each == draft.treadling[pick] {
@@ -44,18 +45,17 @@ fn cloth_lines(grid: Grid, draft: Draft) -> List<Text> {
       "."
     })
 
-    "{pick_cells(grid, pick).repeat(repeats_shown(grid.repeat.ends))}  {treadles.join(" ")}"
+    "{pick_cells(grid, pick, ends)}  {treadles.join(" ")}"
   })
 }
 
-fn pick_cells(grid: Grid, pick: Place) -> Text {
-  List
-    .filled_by(grid.repeat.ends, end => if grid.is_warp_up(end, pick) {
-      warp_cell
-    } else {
-      weft_cell
-    })
-    .join("")
+fn pick_cells(grid: Grid, pick: Place, ends: Int) -> Text {
+  var cells = ""
+  for end in 0..ends {
+    cells.add(if grid.is_warp_up(end % grid.repeat.ends, pick) { warp_cell } else { weft_cell })
+  }
+
+  cells
 }
 
 fn plan_lines(draft: Draft) -> List<Text> {
@@ -71,3 +71,36 @@ fn plan_lines(draft: Draft) -> List<Text> {
 }
 
 fn counted_from_one(places: [Size]) -> Text { places.map(place => "{place + 1}").join(" ") }
+
+const swatch_threads = 10  // two of the largest repeat
+const swatches_across = 3  // These fit in 80 columns.
+
+// A swatch of each weave, numbered from 1.
+pub fn gallery(weaves: [Grid]) -> Text {
+  var bands = List<Text>()
+  for first in 0..weaves.size by swatches_across {
+    band = weaves[first..].first_items(swatches_across)
+    bands.push(side_by_side(List.filled_by(band.size, at => swatch(first + at + 1, band[at]))))
+  }
+
+  bands.join("\n\n")
+}
+
+fn swatch(number: Int, grid: Grid) -> List<Text> {
+  var lines: List<Text> = ["Weave {number}"]
+  for line in 0..swatch_threads {
+    lines.push(pick_cells(grid, line % grid.repeat.picks, swatch_threads))
+  }
+
+  lines
+}
+
+fn side_by_side(swatches: [List<Text>]) -> Text {
+  var lines = List<Text>()
+  for at in 0..=swatch_threads {
+    line = swatches.map(each => each[at].pad_end(2 * swatch_threads)).join("    ")
+    lines.push(line.trim_end())
+  }
+
+  lines.join("\n")
+}

@@ -2,6 +2,7 @@ import ./catalog { Catalog }
 import ./grid { Repeat }
 import ./limits { Limits }
 import ./model
+import ./samples { AnyGrid }
 
 fn numbers_in(line: Str) -> List<Int> {
   (_, some(numbers)) = line.cut(':') else panic("the line has no colon")
@@ -51,5 +52,23 @@ test "the printed chart and plan both weave the printed grid" {
     expect heading.lines()[0].ends_with(": {grid}")
     expect woven_from(plan.lines()) == model.parsed("{grid}")
     expect_chart_of(model.parsed("{grid}"), shafts.lines(), cloth.lines())
+  }
+}
+
+test "each swatch stands under its own number" (drawn: List<AnyGrid>) {
+  weaves = drawn.map(sample => sample.grid())
+  text = gallery(weaves)
+  bands = text.split_text("\n\n").list()
+  for at, grid in weaves {
+    lines = bands[at / 3].lines()
+    left = at % 3 * 24
+    expect lines[0][left..].first_bytes(20).trim_end() == "Weave {at + 1}"
+    for y in 0..10 {
+      marks = lines[y + 1].char_list()
+      for x in 0..10 {
+        expect (marks[left + 2 * x] == '█')
+          == grid.is_warp_up(x % grid.repeat.ends, y % grid.repeat.picks)
+      }
+    }
   }
 }

@@ -18,6 +18,7 @@ data Options {
 
 type Command =
   | count              // count the distinct sound weaves
+  | list               // show a numbered swatch of each
   | draw(number: Int)  // draw a weave, with its threading plan
   | find(grid: Grid)   // give the number of a grid such as xx./.xx/x.x, where x is warp on top
 
@@ -33,9 +34,17 @@ fn Options.limits(self) -> Limits {
   Limits { repeat: @repeat, shafts: @shafts, treadles: @treadles, float: @float }
 }
 
+fn list(catalog: Catalog) -> Text {
+  if catalog.count() == 0 { return "No weave is within these limits." }
+  var weaves = List<Grid>()
+  for number in 1..=catalog.count() { weaves.push(lookup.weave(catalog, number)) }
+  drawing.gallery(weaves)
+}
+
 fn answer(command: Command, catalog: Catalog) -> Text {
   match command {
     :count => "{catalog.count()}"
+    :list => list(catalog)
     :draw(number) => drawing.page(number, catalog.count(), lookup.weave(catalog, number))
     :find(grid) => "{lookup.number(catalog, grid)}"
   }

@@ -142,3 +142,11 @@ test "find refuses what isn't a grid" with scenarios {
     )
   })
 }
+
+test "list shows every weave, or says that there are none" with scenarios {
+  with_tool(() => {
+    expect run_command("list {tweed_loom}").stdout.count("Weave ") == 7
+    expect run_command("list -r 3x3 -s 4 -t 4 -f 1")
+      == CommandResult { stdout: "No weave is within these limits.\n" }
+  })
+}
