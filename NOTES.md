@@ -20,5 +20,8 @@
 6. No sound weave within my limits is left out of the count.
 
 ## Other rules
-- A weave that fits the loom only after a quarter turn is counted, and is drawn that way round.
+- A square weave that fits the loom only after a quarter turn is counted, and is drawn that way
+  round. An oblong one isn't, since the turn would change the repeat that was asked for.
+- The treadling is listed from the bottom pick up, so that the cloth on the loom looks as drawn.
+- `find` doesn't tile a smaller grid to fill the repeat.
 - A pick is woven with one treadle, so the treadles limit the distinct rows.
