@@ -73,6 +73,8 @@ proof fn lowest_is_listed(limits: Limits, grid: Grid, lowest: Grid) {
 
   copies.copy_is_mutual(grid, lowest)
   if limits.allows_either_way(grid) { copy_is_allowed(limits, grid, lowest) }
+
+  // Being a copy is mutual, so the same holds in the other direction.
   if limits.allows_either_way(lowest) { copy_is_allowed(limits, lowest, grid) }
 }
 
@@ -130,6 +132,10 @@ proof fn one_lowest(a: Grid, b: Grid, lowest_a: Grid, lowest_b: Grid) {
 
   copies.copy_is_mutual(a, lowest_a)
   copies.copy_of_copy(lowest_a, a, b)
+
+  // The second is a copy of the first, so it's no lower.
   copies.copy_of_copy(lowest_a, b, lowest_b)
+
+  // Nor is the first lower than the second.
   copies.copy_is_mutual(lowest_a, lowest_b)
 }

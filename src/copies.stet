@@ -136,8 +136,6 @@ pub fn lowest_copy(grid: Grid) -> Grid {
   proof is_own_copy(grid)
   var lowest = grid
   while lower_copy(lowest) is some(lower) {
-    invariant is_copy(grid, lowest) and lowest.repeat == grid.repeat
-
     proof copy_of_copy(grid, lowest, lower)
     lowest = lower
   }

@@ -29,7 +29,10 @@ pub fn longest_float(grid: Grid) -> Int? {
   for length in 1..max_side {
     invariant has_float(grid, length)
 
-    if not any_thread_floats(grid, length + 1) { return length }
+    if not any_thread_floats(grid, length + 1) {
+      proof no_longer_float(grid, length + 1)
+      return length
+    }
   }
 
   none
@@ -69,6 +72,20 @@ fn stays_on_one_face(thread: u32, size: Side, start: Place, length: Side) -> Boo
   true
 }
 
+proof fn no_longer_float(grid: Grid, length: Int) {
+  require not has_float(grid, length)
+
+  claim every longer: Int {
+    if longer >= length { not has_float(grid, longer) }
+  } by {
+    float_has_shorter_parts(grid, length, longer)
+  }
+}
+
+proof fn float_has_shorter_parts(grid: Grid, shorter: Int, length: Int) {
+  claim if shorter <= length and has_float(grid, length) { has_float(grid, shorter) }
+}
+
 // A stretch that covers a whole repeat goes on for ever.
 proof fn whole_repeat_is_endless(thread: u32, size: Side, length: Int) {
   about thread_has_float(thread, size, length)
@@ -81,7 +98,6 @@ proof fn whole_repeat_is_endless(thread: u32, size: Side, length: Int) {
   } by {
     step = if at >= start { at - start } else { at + size - start }
     prove (start + step) % size == at
-    prove has_bit32(thread, (start + step) % size) == has_bit32(thread, start)
   }
 }
 

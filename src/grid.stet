@@ -74,16 +74,9 @@ pub fn Grid.filled_by(repeat: Repeat, is_up: pure fn(Place, Place) -> Bool) -> G
 
   var grid = Grid.blank(repeat)
   for pick in 0..repeat.picks {
-    invariant grid.repeat == repeat
     invariant every x in 0..repeat.ends, y in 0..pick { grid.is_warp_up(x, y) == is_up(x, y) }
 
-    for end in 0..repeat.ends {
-      invariant grid.repeat == repeat
-      invariant every x in 0..repeat.ends, y in 0..pick { grid.is_warp_up(x, y) == is_up(x, y) }
-      invariant every x in 0..end { grid.is_warp_up(x, pick) == is_up(x, pick) }
-
-      grid = grid.with_cell(end, pick, is_up(end, pick))
-    }
+    for end in 0..repeat.ends { grid = grid.with_cell(end, pick, is_up(end, pick)) }
   }
 
   grid

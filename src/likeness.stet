@@ -60,7 +60,7 @@ proof fn loose_threads_move(a: Grid, move: Move, b: Grid, set: Threads) {
     picks: reordered(picks, pick_order(move, b), is_face_down),
   }
 
-  prove lifts_free(b, moved) by { cases move.turn.swaps_threads }
+  prove lifts_free(b, moved)
 }
 
 proof fn no_bit_is_lost(bits: u32, order: Order, inverts: Bool) {
@@ -130,15 +130,8 @@ proof fn stretch_was_there(
     has_bit32(from, (first + step) % order.size) == (has_bit32(to, start) != inverts)
   } by {
     along = if order.is_reversed { length - 1 - step } else { step }
-    prove order.before((start + along) % order.size) == (first + step) % order.size by {
-      cases order.size
-    }
-
-    prove has_bit32(to, (start + along) % order.size) == has_bit32(to, start)
+    prove order.before((start + along) % order.size) == (first + step) % order.size
   }
-
-  prove has_bit32(from, (first + 0) % order.size) == has_bit32(from, first)
-  prove is_unbound(from, order.size, first, length)
 }
 
 proof fn floats_were_there(
@@ -209,7 +202,6 @@ proof fn alike_threads_stay_alike(
   images = Set.of(from).keys().map(thread => reordered(thread, along, inverts))
   prove every at in 0..to.size { images.has(to[at]) } by {
     same_bits(to[at], reordered(from[order.before(at)], along, inverts), along.size)
-    prove Set.of(from).keys().has(from[order.before(at)])
   }
 
   pigeonhole(Set.of(to).keys(), thread => thread, images)
@@ -228,6 +220,8 @@ pub proof fn move_needs_no_larger_loom(a: Grid, move: Move, b: Grid) {
   picks = pick_order(move, b)
   threads_move(a, move, b)
   alike_threads_stay_alike(former_ends(a, move), ends, picks, move.turn.inverts(), columns(b))
+
+  // The same goes for the treadles.
   alike_threads_stay_alike(former_picks(a, move), picks, ends, move.turn.inverts(), rows(b))
 }
 
@@ -236,6 +230,7 @@ pub proof fn quarter_turn_exchanges_needs(a: Grid, b: Grid) {
 
   claim shafts_needed(b) == treadles_needed(a) and treadles_needed(b) == shafts_needed(a)
 
+  // Neither the turn nor the turn back adds to the needs, so they are equal.
   move_needs_no_larger_loom(a, Move { turn: :quarter_right, across: 0, down: 0 }, b)
   move_needs_no_larger_loom(b, Move { turn: :quarter_left, across: 0, down: 0 }, a)
 }

@@ -2,7 +2,7 @@
 import ./copies { Move, is_copy, turned }
 import ./draft { shafts_needed, treadles_needed }
 import ./floats { has_float, longest_float }
-import ./grid { Grid, Repeat, max_side }
+import ./grid { Grid, Repeat }
 import ./likeness
 import ./soundness { holds_together, loose_threads }
 
@@ -45,8 +45,6 @@ pub fn Limits.refusal(self, grid: Grid) -> Refusal? {
 
   float = longest_float(grid) else panic("a weave that holds together binds every thread")
   proof floats.longest_stretch_to_check(grid, @float + 1)
-  spec too_long = if @float < max_side { @float + 1 } else { max_side }
-  prove has_float(grid, too_long) == (too_long <= float)
   if float > @float { return :long_float(float) }
 
   proof likeness.quarter_turn_exchanges_needs(grid, turned(grid, :quarter_right))
@@ -63,7 +61,6 @@ pub fn Limits.on_the_loom(self, grid: Grid) -> Grid {
   if @loom_fits(grid) { return grid }
 
   sideways = turned(grid, :quarter_right)
-  proof likeness.quarter_turn_exchanges_needs(grid, sideways)
   proof copy_is_allowed(self, grid, sideways)
   sideways
 }
@@ -75,8 +72,6 @@ pub proof fn copy_is_allowed(limits: Limits, a: Grid, b: Grid) {
 
   likeness.copy_holds_together(a, b)
   likeness.copy_has_no_longer_float(a, b)
-  floats.longest_stretch_to_check(a, limits.float + 1)
-  floats.longest_stretch_to_check(b, limits.float + 1)
   prove every move: Move {
     if copies.moves_to(a, move, b) { limits.allows_either_way(b) }
   } by {

@@ -40,18 +40,12 @@ pub fn loose_threads(grid: Grid) -> Threads? {
 
   all = Threads { ends: low_bits(grid.repeat.ends), picks: low_bits(grid.repeat.picks) }
   for pick in 0..grid.repeat.picks {
-    invariant every y in 0..pick { grid.row(y) != 0 and grid.row(y) != all.ends }
-
     if grid.row(pick) == 0 { return Threads { ends: 0, picks: 1 << pick } }
     if grid.row(pick) == all.ends { return Threads { ..all, picks: all.picks & ~(1 << pick) } }
   }
 
   // Every pick is over one end and under another, so a loose set has to divide the ends.
   for ends in 1..all.ends {
-    invariant every tried: u32 {
-      if 1 <= tried < ends { is_tied_down(grid, tried) }
-    }
-
     if picks_to_lift_with(grid, ends) is some(picks) { return Threads { ends, picks } }
   }
 

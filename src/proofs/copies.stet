@@ -92,7 +92,7 @@ proof fn moves_chain(a: Grid, first: Move, b: Grid, second: Move, c: Grid) {
     down: chained_distance(down, second.turn.reverses_picks, second.down, c.repeat.picks),
   }
 
-  prove moves_to(a, both, c) by { cases swaps, first.turn.swaps_threads }
+  prove moves_to(a, both, c)
 }
 
 pub proof fn copy_of_copy(a: Grid, b: Grid, c: Grid) {
@@ -132,6 +132,8 @@ proof fn move_is_undone(a: Grid, move: Move, b: Grid) {
   turn = move.turn
   across = undoing_distance(turn.reverses_ends, move.across, b.repeat.ends)
   down = undoing_distance(turn.reverses_picks, move.down, b.repeat.picks)
+
+  // The ends and the picks each go back to their old places.
   origins_undo(turn.reverses_ends, move.across, b.repeat.ends)
   origins_undo(turn.reverses_picks, move.down, b.repeat.picks)
   if turn.swaps_threads {
