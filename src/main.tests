@@ -1,5 +1,7 @@
 // These tests run the real main on a simulated machine.
 import server/scenarios { CommandResult, run_command }
+import ./model
+import ./printed { Swatch }
 
 const tweed_loom = "-r 4x4 -s 4 -t 4 -f 2"
 
@@ -148,5 +150,34 @@ test "list shows every weave, or says that there are none" with scenarios {
     expect run_command("list {tweed_loom}").stdout.count("Weave ") == 7
     expect run_command("list -r 3x3 -s 4 -t 4 -f 1")
       == CommandResult { stdout: "No weave is within these limits.\n" }
+  })
+}
+
+fn output_of(arguments: Str) -> Text {
+  run = run_command(arguments)
+  expect run == CommandResult { stdout: run.stdout }
+  run.stdout
+}
+
+test "count, list, draw and find agree on every number" with scenarios {
+  set_time_limit(120s)
+
+  // The second loom has to turn some weaves, and the last two tell shafts from treadles.
+  (ends, picks, shafts, treadles, float) =
+    each((4, 4, 4, 4, 2), (4, 4, 3, 4, 3), (4, 3, 4, 3, 3), (3, 4, 3, 4, 3), (4, 3, 3, 4, 3))
+  loom = "-r {ends}x{picks} -s {shafts} -t {treadles} -f {float}"
+  with_tool(() => {
+    swatches = printed.swatches(output_of("list {loom}"))
+    expect swatches.size == model.count(ends, picks, shafts, treadles, float)
+    expect output_of("count {loom}") == "{swatches.size}\n"
+    for number in 1..=swatches.size {
+      page = output_of("draw {number} {loom}")
+      cloth = printed.grid_on(page)
+      expect page.starts_with("Weave {number} of {swatches.size}: ")
+      expect (cloth[0].size, cloth.size) == (ends, picks)
+      expect model.is_allowed(cloth, shafts, treadles, float)
+      expect swatches[number - 1] == Swatch { number, cloth: model.tiled(cloth, 10, 10) }
+      expect output_of("find {model.written(cloth)} {loom}") == "{number}\n"
+    }
   })
 }

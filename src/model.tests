@@ -18,6 +18,11 @@ pub fn parsed(text: Str) -> Cloth {
   text.split('/').map(row => row.bytes.map(cell => cell == 'x'))
 }
 
+// A piece of the cloth that is `ends` wide and `picks` long.
+pub fn tiled(cloth: Cloth, ends: Int, picks: Int) -> Cloth {
+  List.filled_by(picks, y => List.filled_by(ends, x => cloth[y % cloth.size][x % cloth[0].size]))
+}
+
 // Lifting a thread lifts those that lie on it. In a sound cloth, any one thread brings up them all.
 pub fn holds_together(cloth: Cloth) -> Bool {
   ends = cloth[0].size
