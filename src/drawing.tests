@@ -2,40 +2,45 @@ import ./catalog { Catalog }
 import ./grid { Repeat }
 import ./limits { Limits }
 import ./model
-import ./samples { AnyGrid }
+import ./printed { Plan }
+import ./samples { AnyGrid, grid_of }
 
-fn numbers_in(line: Str) -> List<Int> {
-  (_, some(numbers)) = line.cut(':') else panic("the line has no colon")
-  numbers.words().map(word => word.to_int() else panic("it isn't a number"))
-}
+// Checks a page's heading, chart and plan against the model, and against each other.
+fn expect_true_page(number: Int, count: Int, grid: Grid) {
+  cloth = model.parsed("{grid}")
+  shafts = model.count_distinct(model.columns(cloth))
+  treadles = model.count_distinct(cloth)
+  float = model.longest_float(cloth) else panic("only a bound weave is drawn")
 
-// Follows the plan in words, as a weaver would.
-fn woven_from(plan: [Str]) -> model.Cloth {
-  var cloth: model.Cloth = []
-  for treadle in numbers_in(plan[plan.size - 1]) {
-    tie = plan.first_where(line => line.starts_with("Treadle {treadle} "))
-      else panic("it isn't tied")
-    cloth.insert(0, numbers_in(plan[0]).map(shaft => numbers_in(tie).has(shaft)))
-  }
+  text = page(number, count, grid)
+  sections = text.split_text("\n\n").map(section => section.lines())
+  [heading, shaft_lines, pick_lines, _, plan_lines] =
+    sections else panic("a page has five sections")
+  expect heading == [
+    "Weave {number} of {count}: {model.written(cloth)}",
+    "{shafts} shafts, {treadles} treadles, longest float {float}",
+  ]
 
-  cloth
-}
+  plan = printed.plan_in_words(plan_lines)
+  expect plan.woven() == cloth
+  expect plan.threading.max() == shafts and plan.tie_up.size == treadles
 
-// Reads each cell's shaft from above it and its treadle from beside it, and looks where they meet.
-fn expect_chart_of(cloth: model.Cloth, shafts: [Str], picks: [Str]) {
-  for y, line in picks {
-    marks = line.char_list()
-    treadle = marks.find_where(mark => mark.is_digit()) else panic("the pick has no treadle")
-    for x in 0..marks.count(mark => mark is '█' | '░') / 2 {
-      [shaft] = shafts.filter(each => each[2 * x].is_digit()) else panic("an end needs one shaft")
-      is_up = cloth[y % cloth.size][x % cloth[0].size]
-      expect (marks[2 * x] == '█') == is_up
-      expect (shaft[treadle] == 'o') == is_up
-    }
+  // The chart shows the same plan, over at least two whole repeats each way.
+  chart = printed.chart(shaft_lines, pick_lines)
+  across = chart.cloth[0].size / cloth[0].size
+  down = chart.cloth.size / cloth.size
+  expect across >= 2 and down >= 2 and chart.shafts == shafts
+  expect chart.cloth == model.tiled(cloth, across * cloth[0].size, down * cloth.size)
+  expect chart.plan.woven() == chart.cloth
+  expect chart.plan == Plan {
+    threading: List.filled(across, plan.threading).flat_map(repeat => repeat),
+    tie_up: plan.tie_up,
+    treadling: List.filled(down, plan.treadling).flat_map(repeat => repeat),
   }
 }
 
 test "the printed chart and plan both weave the printed grid" {
+  set_time_limit(120s)
   (ends, picks) = each((2, 2), (3, 3), (4, 4), (5, 3), (3, 5), (2, 5))
   all = Catalog(Limits {
     repeat: Repeat { ends, picks },
@@ -45,14 +50,22 @@ test "the printed chart and plan both weave the printed grid" {
   })
 
   for number in 1..=all.count() {
-    grid = all.weave(number) else panic("the number is in range")
-    text = page(number, all.count(), grid)
-    sections = text.split_text("\n\n").list()
-    [heading, shafts, cloth, _, plan] = sections else panic("a page has five sections")
-    expect heading.lines()[0].ends_with(": {grid}")
-    expect woven_from(plan.lines()) == model.parsed("{grid}")
-    expect_chart_of(model.parsed("{grid}"), shafts.lines(), cloth.lines())
+    expect_true_page(number, all.count(), all.weave(number) else panic("the number is in range"))
   }
+}
+
+test "the page of a weave of the largest repeat is true" {
+  expect_true_page(12, 89434, grid_of(each(samples.satin, "xx.../xx.../..xx./..x.x/...xx")))
+}
+
+test "the page of any weave that binds every thread is true" (sample: AnyGrid) {
+  if longest_float(sample.grid()) is not none { expect_true_page(1, 2, sample.grid()) }
+}
+
+test "the heading gives the shafts, the treadles and the longest float, in that order" {
+  text = page(2, 9, grid_of("xx.../..xx./x.x.x"))
+  expect text.lines()[..2]
+    == ["Weave 2 of 9: xx.../..xx./x.x.x", "5 shafts, 3 treadles, longest float 3"]
 }
 
 test "each swatch stands under its own number" (drawn: List<AnyGrid>) {

@@ -32,3 +32,66 @@ pub fn grid_on(page: Str) -> Cloth {
   (_, some(grid)) = page.lines()[0].cut(':') else panic("the heading has no grid")
   model.parsed(grid.trim())
 }
+
+// What a page tells the weaver to do. Shafts and treadles are counted from 1.
+pub data Plan {
+  threading: List<Int>,     // the shaft of each end, from the left
+  tie_up: List<List<Int>>,  // the shafts that each treadle lifts
+  treadling: List<Int>,     // the treadle of each pick, from the top
+}
+
+pub fn Plan.woven(self) -> Cloth {
+  @treadling.map(treadle => @threading.map(shaft => @tie_up[treadle - 1].has(shaft)))
+}
+
+fn numbers_after(label: Str, line: Str) -> List<Int> {
+  numbers = line.strip_prefix(label) else panic("the line has the wrong label")
+  numbers.words().map(word => number_in(word))
+}
+
+pub fn plan_in_words(lines: [Str]) -> Plan {
+  last = lines.size - 1
+  Plan {
+    threading: numbers_after("Threading, left to right: ", lines[0]),
+    tie_up: List.filled_by(
+      last - 1,
+      at => numbers_after("Treadle {at + 1} lifts: ", lines[at + 1]),
+    ),
+    treadling: numbers_after("Treadling, bottom to top: ", lines[last]).reversed(),
+  }
+}
+
+pub data Chart { shafts: Int, plan: Plan, cloth: Cloth }
+
+// The one place in a run of marks that isn't a dot, counted from 1. It has to show that number.
+fn marked_place(marks: [Str]) -> Int {
+  [mark] = marks.filter(each => each != ".") else panic("a thread needs exactly one mark")
+  expect marks[number_in(mark) - 1] == mark
+  number_in(mark)
+}
+
+// Reads each end's shaft from above it and each pick's treadle from beside it, so the parts of the
+// chart have to line up.
+pub fn chart(shaft_lines: [Str], pick_lines: [Str]) -> Chart {
+  cloth = pick_lines.map(line => drawn_pick(line.cut(' ').0))
+  width = 2 * cloth[0].size
+  treadle_marks = pick_lines.map(line => line.split_text("  ").list()[1].split(' ').list())
+  treadles = treadle_marks[0].size
+  expect (shaft_lines + pick_lines).all(line => line.char_count() == width + 1 + 2 * treadles)
+
+  shafts = shaft_lines.reversed()
+  numbers = List.filled_by(shafts.size, at => at + 1)
+  plan = Plan {
+    threading: List.filled_by(
+      cloth[0].size,
+      end => marked_place(shafts.map(line => line[2 * end..2 * end + 1])),
+    ),
+    tie_up: List.filled_by(
+      treadles,
+      at => numbers.filter(shaft => shafts[shaft - 1][width + 2 + 2 * at] == 'o'),
+    ),
+    treadling: treadle_marks.map(marks => marked_place(marks)),
+  }
+
+  Chart { shafts: shafts.size, plan, cloth }
+}
