@@ -135,6 +135,17 @@ test "find says why a grid has no number" with scenarios {
   })
 }
 
+test "find gives the shafts and treadles for the repeat, whichever way a grid is typed"
+    with scenarios {
+  with_tool(() => {
+    expect_refusal(
+      "find {each("xx../..xx/x.x.", ".x./xx./..x/x.x")} -r 4x3 -s 3 -t 4 -f 3",
+      1,
+      "as a 4x3 repeat, it needs 4 shafts and 3 treadles",
+    )
+  })
+}
+
 test "find refuses what isn't a grid" with scenarios {
   with_tool(() => {
     expect_refusal(

@@ -44,6 +44,20 @@ pub fn holds_together(cloth: Cloth) -> Bool {
   true
 }
 
+// These are some of the threads but not all, and they're on top wherever they cross the others.
+pub fn lifts_free(cloth: Cloth, ends: [Int], picks: [Int]) -> Bool {
+  if not ends.all(end => 0 <= end < cloth[0].size) { return false }
+  if not picks.all(pick => 0 <= pick < cloth.size) { return false }
+  for pick, row in cloth {
+    for end, is_up in row {
+      if ends.has(end) and not picks.has(pick) and not is_up { return false }
+      if picks.has(pick) and not ends.has(end) and is_up { return false }
+    }
+  }
+
+  0 < ends.size + picks.size < cloth[0].size + cloth.size
+}
+
 pub fn columns(cloth: Cloth) -> Cloth {
   List.filled_by(cloth[0].size, x => cloth.map(row => row[x]))
 }
