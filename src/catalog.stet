@@ -113,7 +113,7 @@ pub proof fn nothing_is_counted_twice(catalog: Catalog, first: Int, second: Int)
 }
 
 pub proof fn nothing_is_left_out(catalog: Catalog, grid: Grid) {
-  require catalog.limits.allows(grid)
+  require catalog.limits.allows_either_way(grid)
 
   claim catalog.number_of(grid) is some(number)
     and catalog.weave(number) is some(drawn)

@@ -37,12 +37,25 @@ fn Limits.loom_fits(self, grid: Grid) -> Bool {
   grid.repeat == @repeat and shafts_needed(grid) <= @shafts and treadles_needed(grid) <= @treadles
 }
 
+pub spec fn Limits.is_true_of(self, grid: Grid, refusal: Refusal) -> Bool {
+  match refusal {
+    :other_repeat => grid.repeat != @repeat
+    :falls_apart => not holds_together(grid)
+    :long_float(length) =>
+      length > @float and has_float(grid, length) and not has_float(grid, length + 1)
+    :loom_too_small =>
+      @is_good_cloth(grid) and not @has_room(shafts_needed(grid), treadles_needed(grid))
+  }
+}
+
 pub fn Limits.refusal(self, grid: Grid) -> Refusal? {
   claim (result is none) == @allows_either_way(grid)
+  claim if result is some(refusal) { @is_true_of(grid, refusal) }
 
   if grid.repeat != @repeat { return :other_repeat }
   if loose_threads(grid) is not none { return :falls_apart }
 
+  proof floats.sound_weave_binds_every_thread(grid)
   float = longest_float(grid) else panic("a weave that holds together binds every thread")
   proof floats.longest_stretch_to_check(grid, @float + 1)
   if float > @float { return :long_float(float) }

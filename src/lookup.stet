@@ -1,13 +1,22 @@
 // Looks up what the weaver typed, or tells her why it isn't there.
-import ./catalog { Catalog }
-import ./copies { turned }
+import ./catalog { Catalog, nothing_is_counted_twice, nothing_is_left_out }
+import ./copies { is_copy, turned }
 import ./draft { shafts_needed, treadles_needed }
 import ./grid { Grid, max_side }
-import ./soundness { Threads, loose_threads }
+import ./likeness
+import ./limits { Limits, copy_is_allowed }
+import ./soundness { Threads, holds_together, loose_threads }
+
+part proofs/lookup
 
 pub data NoWeave { reason: Text }
 
 pub fn weave(catalog: Catalog, wanted: Int) -> Grid {
+  claim succeeds == (1 <= wanted <= catalog.count())
+  claim if succeeds {
+    catalog.weave(wanted) == result and catalog.limits.allows(result)
+  }
+
   catalog.weave(wanted) else {
     count = catalog.count()
     known = if count == 0 {
@@ -20,16 +29,34 @@ pub fn weave(catalog: Catalog, wanted: Int) -> Grid {
   }
 }
 
+// The cloth can be shifted and turned so that it meets every limit.
+pub spec fn can_be_woven(limits: Limits, cloth: Grid) -> Bool {
+  any grid: Grid { is_copy(cloth, grid) and limits.allows(grid) }
+}
+
 pub fn number(catalog: Catalog, typed: Grid) -> Int {
+  claim never panics
+  claim terminates
+  claim succeeds == can_be_woven(catalog.limits, typed)
+  claim if succeeds {
+    catalog.weave(result) is some(drawn) and is_copy(typed, drawn)
+  }
+
   // An oblong grid may have been typed on its side.
   repeat = catalog.limits.repeat
   grid = if typed.repeat == repeat { typed } else { turned(typed, :quarter_right) }
-  if catalog.number_of(grid) is some(found) { return found }
+  proof copies.is_own_copy(typed)
+  proof one_way_round_decides(catalog.limits, typed, grid)
+  if catalog.number_of(grid) is some(found) {
+    proof number_leads_back(catalog, typed, grid)
+    return found
+  }
 
   refusal = catalog.limits.refusal(grid) else panic("only a refused grid has no number")
   reason: Text = match refusal {
     :other_repeat => "the grid is {typed.repeat}, but the repeat is {repeat}"
     :falls_apart => {
+      proof if holds_together(typed) { likeness.copy_holds_together(typed, grid) }
       loose = loose_threads(typed) else panic("a weave falls apart whichever way it's turned")
       "it falls apart: {named(loose)} can lift free of the rest"
     }
@@ -38,6 +65,50 @@ pub fn number(catalog: Catalog, typed: Grid) -> Int {
   }
 
   fail NoWeave { reason }
+}
+
+// This holds however the two were typed, even if one is an oblong on its side.
+pub proof fn copies_are_found_alike(catalog: Catalog, a: Grid, b: Grid) {
+  require is_copy(a, b)
+
+  claim (number(catalog, a) succeeds) == (number(catalog, b) succeeds)
+  claim if number(catalog, a) returns first and number(catalog, b) returns second {
+    first == second
+  }
+
+  copies.copy_is_mutual(a, b)
+  copy_can_be_woven(catalog.limits, a, b)
+  copy_can_be_woven(catalog.limits, b, a)
+  if number(catalog, a) returns first and number(catalog, b) returns second {
+    if catalog.weave(first) is some(x) and catalog.weave(second) is some(y) {
+      copies.copy_is_mutual(a, x)
+      copies.copy_of_copy(x, a, b)
+      copies.copy_of_copy(x, b, y)
+      nothing_is_counted_twice(catalog, first, second)
+    }
+  }
+}
+
+pub proof fn only_copies_share_a_number(catalog: Catalog, a: Grid, b: Grid) {
+  claim if number(catalog, a) returns first and number(catalog, b) returns second {
+    if first == second { is_copy(a, b) }
+  }
+
+  if number(catalog, a) returns first and number(catalog, b) returns second and first == second {
+    if catalog.weave(first) is some(drawn) {
+      copies.copy_is_mutual(b, drawn)
+      copies.copy_of_copy(a, drawn, b)
+    }
+  }
+}
+
+pub proof fn a_drawn_weave_is_found_under_its_number(catalog: Catalog, wanted: Int) {
+  claim if weave(catalog, wanted) returns drawn { number(catalog, drawn) == wanted }
+
+  if weave(catalog, wanted) returns drawn {
+    copies.is_own_copy(drawn)
+    if number(catalog, drawn) returns found { nothing_is_counted_twice(catalog, wanted, found) }
+  }
 }
 
 fn named(threads: Threads) -> Text {
