@@ -31,17 +31,35 @@ Options is cli.Cli {
 }
 
 fn Options.limits(self) -> Limits {
+  claim result.repeat == @repeat and result.float == @float
+  claim result.shafts == @shafts and result.treadles == @treadles
+
   Limits { repeat: @repeat, shafts: @shafts, treadles: @treadles, float: @float }
 }
 
 fn list(catalog: Catalog) -> Text {
+  claim if catalog.count() > 0 { result == drawing.gallery(catalog.all()) }
+
   if catalog.count() == 0 { return "No weave is within these limits." }
-  var weaves = List<Grid>()
-  for number in 1..=catalog.count() { weaves.push(lookup.weave(catalog, number)) }
-  drawing.gallery(weaves)
+  drawing.gallery(catalog.all())
 }
 
 fn answer(command: Command, catalog: Catalog) -> Text {
+  claim match command {
+    :count => succeeds and result == "{catalog.count()}"
+    :list => succeeds and result == list(catalog)
+    :draw(number) => if catalog.weave(number) is some(grid) {
+      succeeds and result == drawing.page(number, catalog.count(), grid)
+    } else {
+      fails
+    }
+    :find(grid) => if lookup.number(catalog, grid) returns number {
+      succeeds and result == "{number}"
+    } else {
+      fails
+    }
+  }
+
   match command {
     :count => "{catalog.count()}"
     :list => list(catalog)
@@ -51,6 +69,22 @@ fn answer(command: Command, catalog: Catalog) -> Text {
 }
 
 fn main() -> u8 {
+  // What's printed is the answer to the command that was typed, under the limits that were typed.
+  claim before answer(command, catalog) {
+    last cli.read<Options>(_, _, _, _, _) returned typed
+      and command == typed.command
+      and catalog.limits == typed.limits()
+  }
+
+  claim after answer(_, _) returned text {
+    Console.print(text) called and Console.print.calls.size == 1
+  }
+
+  claim after answer(_, _) failed _ { Console.print never called }
+  claim if answer called {
+    result == if answer returned _ { 0 } else { 1 }
+  }
+
   options = cli.read<Options>("weaves") catch e { return cli.report(e) }
   text = answer(options.command, Catalog(options.limits())) catch e {
     return io.report(1, "weaves: {system.unquoted_line(e.reason)}")
