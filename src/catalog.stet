@@ -23,6 +23,8 @@ spec fn is_rising(weaves: [Grid]) -> Bool {
 }
 
 pub fn Catalog.new(limits: Limits) -> Catalog {
+  claim never panics
+  claim terminates
   claim result.limits == limits
 
   var weaves = List<Grid>(), grid = Grid.blank(limits.repeat)

@@ -22,6 +22,7 @@ pub fn shafts_needed(grid: Grid) -> Size { Set.of(columns(grid)).size }
 pub fn treadles_needed(grid: Grid) -> Size { Set.of(rows(grid)).size }
 
 pub fn Draft.new(grid: Grid) -> Draft {
+  claim never panics
   claim result.shafts == shafts_needed(grid) and result.treadles() == treadles_needed(grid)
   claim result.threading.size == grid.repeat.ends and result.treadling.size == grid.repeat.picks
   claim every shaft in result.threading { shaft < result.shafts }
@@ -49,6 +50,7 @@ data Groups { first_threads: List<Size>, group_of: List<Size> }
 
 // Groups are numbered in the order of their first threads, which gives a straight draw if it can.
 fn group_alike(threads: [u32]) -> Groups {
+  claim never panics
   claim result.first_threads.size == Set.of(threads).size
   claim result.group_of.size == threads.size
   claim every first in result.first_threads { first < threads.size }

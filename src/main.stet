@@ -45,6 +45,8 @@ fn list(catalog: Catalog) -> Text {
 }
 
 fn answer(command: Command, catalog: Catalog) -> Text {
+  claim never panics
+  claim terminates
   claim match command {
     :count => succeeds and result == "{catalog.count()}"
     :list => succeeds and result == list(catalog)
@@ -70,6 +72,7 @@ fn answer(command: Command, catalog: Catalog) -> Text {
 
 fn main() -> u8 {
   // What's printed is the answer to the command that was typed, under the limits that were typed.
+  claim after cli.read<Options>(_, _, _, _, _) returned _ { answer called }
   claim before answer(command, catalog) {
     last cli.read<Options>(_, _, _, _, _) returned typed
       and command == typed.command
