@@ -1,13 +1,21 @@
 // Draws weaves for a terminal. A cell is two characters wide, which makes it about square.
-import ./draft { Draft }
+import ./draft { Draft, shafts_needed, treadles_needed }
 import ./floats { longest_float }
 import ./grid { Grid, Place, Side }
+import ./plan { is_plan_for, plan_lines }
 
 const warp_cell = "██"
 const weft_cell = "░░"
 
 // A weave's heading, its chart, and the same plan in words.
 pub fn page(number: Int, count: Int, grid: Grid) -> Text {
+  spec needs = "{shafts_needed(grid)} shafts, {treadles_needed(grid)} treadles"
+  claim longest_float(grid) is some(float)
+    and result.starts_with("Weave {number} of {count}: {grid}\n{needs}, longest float {float}\n")
+
+  spec words = plan_lines(Draft(grid))
+  claim result.ends_with("\n{words.join("\n")}") and is_plan_for(words, grid)
+
   draft = Draft(grid)
   float = longest_float(grid) else panic("a numbered weave binds every thread")
   heading: List<Text> = [
@@ -57,20 +65,6 @@ fn pick_cells(grid: Grid, pick: Place, ends: Int) -> Text {
 
   cells
 }
-
-fn plan_lines(draft: Draft) -> List<Text> {
-  var lines: List<Text> = ["Threading, left to right: {counted_from_one(draft.threading)}"]
-  for treadle, lifts in draft.tie_up {
-    shafts = List.filled_by(draft.shafts, shaft => Size(shaft)).filter(shaft => lifts[shaft])
-    lines.push("Treadle {treadle + 1} lifts: {counted_from_one(shafts)}")
-  }
-
-  // Cloth grows away from the weaver, so starting at the top would weave a mirror image.
-  lines.push("Treadling, bottom to top: {counted_from_one(draft.treadling.reversed())}")
-  lines
-}
-
-fn counted_from_one(places: [Size]) -> Text { places.map(place => "{place + 1}").join(" ") }
 
 const swatch_threads = 10  // two of the largest repeat
 const swatches_across = 3  // These fit in 80 columns.
