@@ -15,6 +15,7 @@ pub fn page(number: Int, count: Int, grid: Grid) -> Text {
 
   spec words = plan_lines(Draft(grid))
   claim result.ends_with("\n{words.join("\n")}") and is_plan_for(words, grid)
+  claim result.contains(cloth_lines(grid, Draft(grid)).join("\n"))
 
   draft = Draft(grid)
   float = longest_float(grid) else panic("a numbered weave binds every thread")
@@ -44,6 +45,9 @@ fn shaft_lines(draft: Draft) -> List<Text> {
 
 // The cloth, with the treadling on its right.
 fn cloth_lines(grid: Grid, draft: Draft) -> List<Text> {
+  claim result.size >= 2 * grid.repeat.picks
+  claim every pick, line in result { shows_pick(line, grid, pick, 2 * grid.repeat.ends) }
+
   ends = grid.repeat.ends * repeats_shown(grid.repeat.ends)
   List.filled_by(grid.repeat.picks * repeats_shown(grid.repeat.picks), line => {
     pick = line % grid.repeat.picks
@@ -57,9 +61,23 @@ fn cloth_lines(grid: Grid, draft: Draft) -> List<Text> {
   })
 }
 
-fn pick_cells(grid: Grid, pick: Place, ends: Int) -> Text {
+// The line starts with the first `ends` crossings of a pick, in a cloth that repeats the grid.
+spec fn shows_pick(line: [u8], grid: Grid, pick: Int, ends: Int) -> Bool {
+  pick >= 0 and every end in 0..ends {
+    is_up = grid.is_warp_up(end % grid.repeat.ends, pick % grid.repeat.picks)
+    appears_at(line, if is_up { warp_cell } else { weft_cell }, end * warp_cell.size)
+  }
+}
+
+fn pick_cells(grid: Grid, pick: Place, ends: Size) -> Text {
+  proved require pick < grid.repeat.picks
+
+  claim shows_pick(result, grid, pick, ends) and result.size == ends * warp_cell.size
+
   var cells = ""
   for end in 0..ends {
+    invariant shows_pick(cells, grid, pick, end) and cells.size == end * warp_cell.size
+
     cells.add(if grid.is_warp_up(end % grid.repeat.ends, pick) { warp_cell } else { weft_cell })
   }
 
@@ -71,6 +89,8 @@ const swatches_across = 3  // These fit in 80 columns.
 
 // A swatch of each weave, numbered from 1.
 pub fn gallery(weaves: [Grid]) -> Text {
+  claim before swatch(number, grid) { weaves.get(number - 1) == grid }
+
   var bands = List<Text>()
   for first in 0..weaves.size by swatches_across {
     band = weaves[first..].first_items(swatches_across)
@@ -81,6 +101,9 @@ pub fn gallery(weaves: [Grid]) -> Text {
 }
 
 fn swatch(number: Int, grid: Grid) -> List<Text> {
+  claim result.size == 1 + swatch_threads and result[0] == "Weave {number}"
+  claim every pick in 0..swatch_threads { shows_pick(result[1 + pick], grid, pick, swatch_threads) }
+
   var lines: List<Text> = ["Weave {number}"]
   for line in 0..swatch_threads {
     lines.push(pick_cells(grid, line % grid.repeat.picks, swatch_threads))

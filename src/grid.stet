@@ -150,14 +150,43 @@ pub Repeat is FromText {
 fn read_side(text: Str) -> Side? { Side.of(try text.parse_digits(10)) }
 
 // A grid is written a pick at a time, with x where the warp is on top: "x./.x".
+spec fn spells(text: [u8], grid: Grid) -> Bool { spells_picks(text, grid, grid.repeat.picks) }
+
+spec fn spells_picks(text: [u8], grid: Grid, picks: Int) -> Bool {
+  rows = text.parts('/')
+  rows.size == picks
+    and picks <= grid.repeat.picks
+    and every pick, row in rows { spells_pick(row, grid, pick) }
+}
+
+spec fn spells_pick(row: [u8], grid: Grid, pick: Place) -> Bool {
+  row.size == grid.repeat.ends and every end, cell in row {
+    cell == if grid.is_warp_up(end, pick) { 'x' } else { '.' }
+  }
+}
+
+fn Grid.pick_text(self, pick: Place) -> Text {
+  claim spells_pick(result, self, pick)
+
+  var text = ""
+  for end in 0..@repeat.ends {
+    text.push(if @is_warp_up(end, pick) { 'x' } else { '.' })
+  }
+
+  text
+}
+
 pub Grid is Shown {
   fn text(self) -> Text {
-    var text = ""
-    for pick in 0..@repeat.picks {
-      if pick > 0 { text.push('/') }
-      for end in 0..@repeat.ends {
-        text.push(if @is_warp_up(end, pick) { 'x' } else { '.' })
-      }
+    claim spells(result, self)
+
+    var text = @pick_text(0)
+    proof parts_join(text, '/', "")
+    for pick in 1..@repeat.picks {
+      invariant spells_picks(text, self, pick)
+
+      proof parts_join(text, '/', @pick_text(pick))
+      text.add("/{@pick_text(pick)}")
     }
 
     text
@@ -168,6 +197,8 @@ pub Grid is FromText {
   misfit = "must be up to 5 rows of equal length, each up to 5 of x and ., such as xx./.xx/x.x"
 
   fn read(text: Str) -> Grid? {
+    claim if result is some(grid) { spells(text, grid) }
+
     rows = text.split('/').list()
     repeat = Repeat { ends: try Side.of((try rows.first()).size), picks: try Side.of(rows.size) }
     if rows.any(row => row.size != repeat.ends or row.bytes.any(cell => cell is not 'x' | '.')) {
