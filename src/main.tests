@@ -22,11 +22,21 @@ test "a limit that is missing or out of range is refused" with scenarios {
   with_tool(() => {
     expect_refusal("count -r 4x4 -s 4 -t 4", 2, "--float is needed (see --help)")
     expect_refusal("count -r 4x4 -s 0 -t 4 -f 2", 2, "--shafts must be at least 1 (see --help)")
+    expect_refusal("count -r 4x4 -s 4 -t 0 -f 2", 2, "--treadles must be at least 1 (see --help)")
+    expect_refusal("count -r 4x4 -s 4 -t 4 -f 0", 2, "--float must be at least 1 (see --help)")
     expect_refusal(
       "count -r 6x4 -s 4 -t 4 -f 2",
       2,
       "--repeat must be ENDSxPICKS, each from 1 to 5, such as 4x4 (see --help)",
     )
+  })
+}
+
+test "each limit is read from its own option, short or long" with scenarios {
+  with_tool(() => {
+    expected = CommandResult { stdout: "{model.count(4, 3, shafts: 4, treadles: 3, float: 2)}\n" }
+    expect run_command("count -r 4x3 -s 4 -t 3 -f 2") == expected
+    expect run_command("count --float 2 --treadles 3 --shafts 4 --repeat 4x3") == expected
   })
 }
 
