@@ -76,8 +76,6 @@ fn pick_cells(grid: Grid, pick: Place, ends: Size) -> Text {
 
   var cells = ""
   for end in 0..ends {
-    invariant shows_pick(cells, grid, pick, end) and cells.size == end * warp_cell.size
-
     cells.add(if grid.is_warp_up(end % grid.repeat.ends, pick) { warp_cell } else { weft_cell })
   }
 

@@ -78,13 +78,7 @@ proof fn no_longer_float(grid: Grid, length: Int) {
 
   claim every longer: Int {
     if longer >= length { not has_float(grid, longer) }
-  } by {
-    float_has_shorter_parts(grid, length, longer)
   }
-}
-
-proof fn float_has_shorter_parts(grid: Grid, shorter: Int, length: Int) {
-  claim if shorter <= length and has_float(grid, length) { has_float(grid, shorter) }
 }
 
 // A stretch that covers a whole repeat goes on for ever.

@@ -181,11 +181,9 @@ pub Grid is Shown {
     claim spells(result, self)
 
     var text = @pick_text(0)
-    proof parts_join(text, '/', "")
     for pick in 1..@repeat.picks {
       invariant spells_picks(text, self, pick)
 
-      proof parts_join(text, '/', @pick_text(pick))
       text.add("/{@pick_text(pick)}")
     }
 

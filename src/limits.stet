@@ -57,6 +57,8 @@ pub fn Limits.refusal(self, grid: Grid) -> Refusal? {
 
   proof floats.sound_weave_binds_every_thread(grid)
   float = longest_float(grid) else panic("a weave that holds together binds every thread")
+
+  // However generous the limit is, only stretches up to the largest repeat need checking.
   proof floats.longest_stretch_to_check(grid, @float + 1)
   if float > @float { return :long_float(float) }
 

@@ -1,5 +1,5 @@
 // Looks up what the weaver typed, or tells her why it isn't there.
-import ./catalog { Catalog, nothing_is_counted_twice, nothing_is_left_out }
+import ./catalog { Catalog, nothing_is_counted_twice }
 import ./copies { is_copy, turned }
 import ./draft { shafts_needed, treadles_needed }
 import ./grid { Grid, max_side }
@@ -47,10 +47,7 @@ pub fn number(catalog: Catalog, typed: Grid) -> Int {
   grid = if typed.repeat == repeat { typed } else { turned(typed, :quarter_right) }
   proof copies.is_own_copy(typed)
   proof one_way_round_decides(catalog.limits, typed, grid)
-  if catalog.number_of(grid) is some(found) {
-    proof number_leads_back(catalog, typed, grid)
-    return found
-  }
+  if catalog.number_of(grid) is some(found) { return found }
 
   refusal = catalog.limits.refusal(grid) else panic("only a refused grid has no number")
   reason: Text = match refusal {
@@ -81,6 +78,7 @@ pub proof fn copies_are_found_alike(catalog: Catalog, a: Grid, b: Grid) {
   copy_can_be_woven(catalog.limits, b, a)
   if number(catalog, a) returns first and number(catalog, b) returns second {
     if catalog.weave(first) is some(x) and catalog.weave(second) is some(y) {
+      // The two numbered weaves are copies of each other, by way of `a` and then `b`.
       copies.copy_is_mutual(a, x)
       copies.copy_of_copy(x, a, b)
       copies.copy_of_copy(x, b, y)
@@ -106,7 +104,6 @@ pub proof fn a_drawn_weave_is_found_under_its_number(catalog: Catalog, wanted: I
   claim if weave(catalog, wanted) returns drawn { number(catalog, drawn) == wanted }
 
   if weave(catalog, wanted) returns drawn {
-    copies.is_own_copy(drawn)
     if number(catalog, drawn) returns found { nothing_is_counted_twice(catalog, wanted, found) }
   }
 }

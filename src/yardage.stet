@@ -64,6 +64,8 @@ proof fn first_repeat_goes_together(grid: Grid, ends: [Bool], picks: [Bool]) {
   }
 
   prove not lifts_free(grid, first)
+
+  // The set lies on top, so it has either all of the ends and picks or none of them.
   prove every x in 0..grid.repeat.ends { has_bit32(first.ends, x) == has_bit32(first.picks, 0) }
   prove every y in 0..grid.repeat.picks { has_bit32(first.picks, y) == has_bit32(first.picks, 0) }
 }
@@ -108,7 +110,4 @@ proof fn is_bound_from_anywhere(thread: u32, size: Side, start: Size, float: Int
   }
 
   prove not is_unbound(thread, size, start % size, float + 1)
-  prove every step in 0..=float { (start % size + step) % size == (start + step) % size } by {
-    cases size
-  }
 }

@@ -15,22 +15,7 @@ proof fn one_way_round_decides(limits: Limits, typed: Grid, grid: Grid) {
   prove every other: Grid {
     if is_copy(typed, other) and limits.allows(other) { limits.allows_either_way(grid) }
   } by {
-    copies.copy_of_copy(grid, typed, other)
-    copies.copy_is_mutual(grid, other)
     copy_is_allowed(limits, other, grid)
-  }
-}
-
-proof fn number_leads_back(catalog: Catalog, typed: Grid, grid: Grid) {
-  require is_copy(typed, grid), catalog.limits.allows_either_way(grid)
-
-  claim catalog.number_of(grid) is some(found)
-    and catalog.weave(found) is some(drawn)
-    and is_copy(typed, drawn)
-
-  nothing_is_left_out(catalog, grid)
-  if catalog.number_of(grid) is some(found) and catalog.weave(found) is some(drawn) {
-    copies.copy_of_copy(typed, grid, drawn)
   }
 }
 
