@@ -64,19 +64,45 @@ The exit code is 1 if there's no such weave, and 2 for a mistake in the command 
 
 For every repeat up to 5x5, and all limits:
 
-- In a numbered weave, no set of the repeat's threads can lift free of the rest.
-- None of its threads passes unbound for longer than the limit, even across the edges of the repeat.
-- Its plan needs no more shafts or treadles than the loom has, and weaves exactly its grid.
-- Shifted copies get the same number, and so do turned copies with the same repeat.
-- No two numbers are copies of one weave, and every sound grid within the limits has a number, whose
-  weave is a copy of it.
+- **The cloth is sound.** In a numbered weave, no set of threads can lift free of the rest. That
+  holds for a piece of any size, from one repeat up.
+- **Its floats are short.** No thread passes unbound for longer than the limit, even across the
+  edges of the repeat.
+- **Your loom can weave it.** It needs no more shafts or treadles than the loom has.
+- **The plan is right.** Following the threading, tie-up and treadling that `draw` prints in words
+  gives exactly the grid in the heading. The heading's shafts, treadles and longest float are that
+  grid's own, and the first two repeats each way of the drawn cloth show it.
+- **Copies get one number.** `find` gives two grids the same number, or refuses both, if one is the
+  other shifted, turned round or turned over. That includes an oblong grid typed on its side. No
+  other grids share a number.
+- **Nothing is left out or counted twice.** `find` gives a number exactly when some copy of the grid
+  is sound and within the limits, and the weave with that number is a copy of the grid. The numbers
+  run from 1 to what `count` prints, and no two are copies of one weave.
+- **The commands agree.** `find` gives a drawn weave the number that it was drawn under, and each
+  swatch that `list` makes is labeled with its weave's number and shows that weave.
+- **There's always an answer.** Once the command line has been read, working out the answer or the
+  refusal ends, and doesn't crash unless memory runs out. An answer is printed with exit code 0, and
+  a refusal exits with 1.
 
-The proofs cover the answers that are given. They don't say that a run never crashes.
+The proofs start from the options as they were parsed, and stop at the text that's handed over to be
+printed. They include reading a grid's `x` and `.`, if the grid is accepted.
 
 ## What's only tested
 
-- Reading the command line, and turning a weave and its plan into text. The tests weave from the
-  printed page, and compare the result with the grid.
-- That the eight turns are the ways to turn real cloth. They're compared with a slow model, as are
-  the counts for smaller repeats. Some 5x5 counts were checked against a separate program.
-- `find` on an oblong grid that's typed on its side, and the reasons that it gives for a refusal.
+- Reading the command line: which option is which limit, the size of the repeat, which grids are
+  accepted as well written, and the messages for mistakes.
+- The chart's threading, tie-up and treadling marks, and the cloth past its first two repeats. The
+  tests weave from the chart, and compare it with the plan in words, for every weave of six repeats
+  up to 4x4, 5x3 and 3x5, and for samples of the rest.
+- Laying the swatches out in rows, with each there once and in order.
+- The words of a refusal. The kind of reason that `find` picks is proved to be true of the grid, but
+  the threads and numbers in its message are only compared with a slow model. That's done for every
+  grid of some repeats up to 4x3 and 5x2, typed both ways round.
+- Speed and memory aren't proved. test/run.sh runs the built program on the largest repeat.
+
+The counts for smaller repeats are also compared with the model, which shares no code with the
+program. The four counts in test/run.sh were checked against a separate program.
+
+## What's checked at run time
+
+A repeat is at most 5x5, and each limit is at least 1. Anything else is refused with exit code 2.
