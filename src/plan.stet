@@ -31,8 +31,11 @@ spec fn digit_in(line: [u8], count: Int, at: Int) -> Int {
   Int(line.get(line.size + 1 - 2 * (count - at)) else 0) - '0'
 }
 
+// The shaft's number is a word of its own, after the label.
 spec fn lifts_shaft(line: [u8], shaft: Int) -> Bool {
-  any at in "Treadle 1 lifts: ".size..line.size { line[at] == '0' + shaft }
+  any at in "Treadle 1 lifts: ".size..line.size {
+    line[at] == '0' + shaft and line[at - 1] == ' ' and (at + 1 == line.size or line[at + 1] == ' ')
+  }
 }
 
 spec fn lists(line: [u8], label: [u8], places: [Size]) -> Bool {
