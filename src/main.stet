@@ -71,7 +71,10 @@ fn answer(command: Command, catalog: Catalog) -> Text {
 }
 
 fn main() -> u8 {
+  claim never panics
+
   // What's printed is the answer to the command that was typed, under the limits that were typed.
+  claim cli.read<Options> called
   claim after cli.read<Options>(_, _, _, _, _) returned _ { answer called }
   claim before answer(command, catalog) {
     last cli.read<Options>(_, _, _, _, _) returned typed
@@ -83,7 +86,7 @@ fn main() -> u8 {
     Console.print(text) called and Console.print.calls.size == 1
   }
 
-  claim after answer(_, _) failed _ { Console.print never called }
+  claim after answer(_, _) failed _ { Console.print never called and io.report called }
   claim if answer called {
     result == if answer returned _ { 0 } else { 1 }
   }
