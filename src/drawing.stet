@@ -17,6 +17,9 @@ pub fn page(number: Int, count: Int, grid: Grid) -> Text {
   claim result.ends_with("\n{words.join("\n")}") and is_plan_for(words, grid)
   claim result.contains(cloth_lines(grid, Draft(grid)).join("\n"))
 
+  // The legend says what the drawn cells mean.
+  claim result.contains("{cell_for(true)} warp on top   {cell_for(false)} weft on top")
+
   draft = Draft(grid)
   float = longest_float(grid) else panic("a numbered weave binds every thread")
   heading: List<Text> = [
@@ -61,11 +64,16 @@ fn cloth_lines(grid: Grid, draft: Draft) -> List<Text> {
   })
 }
 
+// This is spelled out apart from the code's constants, so that a slip in them can't change it too.
+spec fn cell_for(is_warp_up: Bool) -> Str {
+  if is_warp_up { "██" } else { "░░" }
+}
+
 // The line starts with the first `ends` crossings of a pick, in a cloth that repeats the grid.
 spec fn shows_pick(line: [u8], grid: Grid, pick: Int, ends: Int) -> Bool {
   pick >= 0 and every end in 0..ends {
     is_up = grid.is_warp_up(end % grid.repeat.ends, pick % grid.repeat.picks)
-    appears_at(line, if is_up { warp_cell } else { weft_cell }, end * warp_cell.size)
+    appears_at(line, cell_for(is_up), end * cell_for(is_up).size)
   }
 }
 
