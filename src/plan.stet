@@ -15,6 +15,7 @@ pub spec fn is_plan_for(lines: [Text], grid: Grid) -> Bool {
       1 <= shaft <= shafts_needed(grid)
         and 1 <= treadle <= treadles_needed(grid)
         and lines[treadle].starts_with("Treadle {treadle} lifts: ")
+        and lifts_only_up_to(lines[treadle], shafts_needed(grid))
         and lifts_shaft(lines[treadle], shaft) == grid.is_warp_up(end, pick)
     }
 }
@@ -35,6 +36,14 @@ spec fn digit_in(line: [u8], count: Int, at: Int) -> Int {
 spec fn lifts_shaft(line: [u8], shaft: Int) -> Bool {
   any at in "Treadle 1 lifts: ".size..line.size {
     line[at] == '0' + shaft and line[at - 1] == ' ' and (at + 1 == line.size or line[at + 1] == ' ')
+  }
+}
+
+// After the label there are only the numbers of shafts, with spaces between them.
+spec fn lifts_only_up_to(line: [u8], shafts: Int) -> Bool {
+  first = "Treadle 1 lifts: ".size
+  every at in first..line.size {
+    if (at - first) % 2 == 0 { '1' <= line[at] <= '0' + shafts } else { line[at] == ' ' }
   }
 }
 
@@ -70,6 +79,7 @@ pub fn plan_lines(draft: Draft) -> List<Text> {
 
 spec fn is_tie(line: [u8], treadle: Int, lifts: [Bool]) -> Bool {
   line.starts_with("Treadle {treadle + 1} lifts: ")
+    and lifts_only_up_to(line, lifts.size)
     and every shaft, is_lifted in lifts { lifts_shaft(line, shaft + 1) == is_lifted }
 }
 
