@@ -1,5 +1,10 @@
 expect Repeat.read("4x5") == Repeat { ends: 4, picks: 5 }
 
+test "every repeat up to 5x5 is read as ends by picks" {
+  (ends, picks) = (each(1..=5), each(1..=5))
+  expect Repeat.read("{ends}x{picks}") == Repeat { ends, picks }
+}
+
 test "a repeat that is malformed or too large is refused" {
   expect Repeat.read(
     each("", "4", "x", "4x", "0x4", "4x6", "6x4", "-1x2", "2x2x2", "99999999999999999999x2")

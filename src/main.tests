@@ -40,6 +40,21 @@ test "each limit is read from its own option, short or long" with scenarios {
   })
 }
 
+test "the help says which option is which limit" with scenarios {
+  with_tool(() => {
+    run = run_command("--help")
+    expect run.exit_code == 0
+    for (option, meaning) in [
+      ("-r, --repeat", "ends by picks"),
+      ("-s, --shafts", "distinct columns"),
+      ("-t, --treadles", "distinct rows"),
+      ("-f, --float", "unbound"),
+    ] {
+      expect run.stdout.lines().any(line => line.contains(option) and line.contains(meaning))
+    }
+  })
+}
+
 test "a loom may be larger than the repeat needs" with scenarios {
   with_tool(() => {
     expect run_command("count -r 4x4 -s 24 -t {Int.max_value()} -f 2")
