@@ -56,9 +56,11 @@ The threading is above the cloth, the treadling is beside it, and the tie-up is 
 
 A grid is written from its top row down, with `x` where the warp is on top and `.` where the weft
 is. A number belongs to the limits that it was given under, so to keep a weave, note its grid.
-`find` gives its number under any limits, or says why it has none.
+`find` gives its number under other limits, or says why it has none. The grid has to fill the
+repeat, so with `-r 4x4`, plain weave is typed as `x.x./.x.x/x.x./.x.x`, and `x./.x` is refused.
 
-The exit code is 1 if there's no such weave, and 2 for a mistake in the command line.
+The exit code is 1 if there's no such weave, and 2 for a mistake in the command line. It's 101 if
+the output can't be written, and 141 if its pipe is closed early.
 
 ## What's proved
 
@@ -70,34 +72,37 @@ For every repeat up to 5x5, and all limits:
   edges of the repeat.
 - **Your loom can weave it.** It needs no more shafts or treadles than the loom has.
 - **The plan is right.** Following the threading, tie-up and treadling that `draw` prints in words
-  gives exactly the grid in the heading. The heading's shafts, treadles and longest float are that
-  grid's own, and the first two repeats each way of the drawn cloth show it.
+  gives exactly the grid in the heading, and calls for no shaft that the grid doesn't need. The
+  heading's shafts, treadles and longest float are that grid's own. The first two repeats each way
+  of the drawn cloth show it, and the legend says rightly which cell is warp and which is weft.
 - **Copies get one number.** `find` gives two grids the same number, or refuses both, if one is the
   other shifted, turned round or turned over. That includes an oblong grid typed on its side. No
   other grids share a number.
 - **Nothing is left out or counted twice.** `find` gives a number exactly when some copy of the grid
-  is sound and within the limits, and the weave with that number is a copy of the grid. The numbers
-  run from 1 to what `count` prints, and no two are copies of one weave.
+  is sound and within the limits, and the weave with that number is a copy of the grid. That copy
+  has to have exactly the ends and picks of the repeat. The numbers run from 1 to what `count`
+  prints, and no two are copies of one weave.
 - **The commands agree.** `find` gives a drawn weave the number that it was drawn under, and each
   swatch that `list` makes is labeled with its weave's number and shows that weave.
-- **There's always an answer.** Once the command line has been read, working out the answer or the
-  refusal ends, and doesn't crash unless memory runs out. An answer is printed with exit code 0, and
-  a refusal exits with 1.
+- **There's always an answer.** No command line crashes the program, unless memory runs out or the
+  output can't be written. Listing the weaves and working out the answer or the refusal always end.
+  An answer is printed with exit code 0, and a refusal is reported with exit code 1.
 
-The proofs start from the options as they were parsed, and stop at the text that's handed over to be
-printed. They include reading a grid's `x` and `.`, if the grid is accepted.
+Apart from the one about crashes, the proofs start from the options as they were parsed, and stop at
+the text that's handed over to be printed. They include reading a grid's `x` and `.`, if the grid is
+accepted.
 
 ## What's only tested
 
 - Reading the command line: which option is which limit, the size of the repeat, which grids are
-  accepted as well written, and the messages for mistakes.
+  accepted as well written, the help, and the messages for mistakes.
 - The chart's threading, tie-up and treadling marks, and the cloth past its first two repeats. The
   tests weave from the chart, and compare it with the plan in words, for every weave of six repeats
   up to 4x4, 5x3 and 3x5, and for samples of the rest.
 - Laying the swatches out in rows, with each there once and in order.
-- The words of a refusal. The kind of reason that `find` picks is proved to be true of the grid, but
-  the threads and numbers in its message are only compared with a slow model. That's done for every
-  grid of some repeats up to 4x3 and 5x2, typed both ways round.
+- The reason that a refusal gives. It's proved that `find` refuses just the grids that it should,
+  but which reason it prints, and the threads and numbers in it, are only compared with a slow
+  model. That's done for every grid of some repeats up to 4x3 and 5x2, typed both ways round.
 - Speed and memory aren't proved. test/run.sh runs the built program on the largest repeat.
 
 The counts for smaller repeats are also compared with the model, which shares no code with the
