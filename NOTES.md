@@ -1,37 +1,50 @@
 # Notes
 
 ## Open questions
-- **What is a "turned" copy?** Taken as any way to turn the real cloth: a half turn, a quarter turn
-  (warp becomes weft), or over to its back. A mirror image that no such turn gives is another weave.
-  So 3/1 twill is one weave with its 1/3 back, but its Z and S forms are two.
-- **Does "a repeat up to five by five" ask for the smaller repeats too?** Taken as one size, with
-  each side from 1 to 5. A smaller weave counts only if it tiles that size: plain weave is among the
-  4x4 weaves, and not among the 5x5 ones. Nor is 2/2 twill. The alternative is to count every size
-  up to the one given, with each cloth once.
-- **Should `find` take a grid that tiles the repeat?** Taken as no. With `-r 4x4 -s 4 -t 4 -f 2`,
-  `find x./.x` is refused for its size, though plain weave is number 7. The alternative is to tile
-  the grid, and give that number.
-- **Does an oblong weave count if it fits the loom only on its side?** Taken as no, since the turn
-  would change the repeat that was asked for. With `-s 4 -t 6 -f 3`, 5x4 has 329 weaves and 4x5 has
-  1,159, so the weaver has to ask both ways round. The alternative is to give both the same weaves,
-  and draw each the way round that fits, as is done for squares.
-- **Should a number outlast a change of limits?** Taken as no. Weaves are numbered from 1 to the
-  count, so a number means something only with the limits that it was given under. On a 4x4 repeat
-  with `-s 4 -t 4`, 2/2 twill is number 4 with `-f 2`, and 245 with `-f 3`. The alternative is a
-  fixed number for each weave, which would leave gaps in a list.
+None.
 
 ## Rules that must always hold
 1. No weave that I'm offered falls apart: no set of threads can lift free of the rest.
 2. No thread passes unbound for longer than I allowed, on either face, even across the edges of the
    repeat.
 3. My loom can weave what is drawn: it needs no more shafts or treadles than I have.
-4. The printed threading, tie-up and treadling give exactly the grid that is drawn.
+4. The printed threading, tie-up and treadling give exactly the grid that is drawn, across the whole
+   warp.
 5. A shifted or turned copy of a weave always gets the same number, so nothing is counted twice.
-6. No sound weave within my limits is left out of the count.
+6. Every sound weave within my limits has a number. If I give no set-up, none is left out of the
+   count.
+7. A plan never changes the threading or the tie-up that I gave.
+8. Every numbered weave that fits my set-up is offered, and no other.
+9. A weave has the same number with or without my set-up.
 
 ## Other rules
+- A turn is any turn of real cloth: a half turn, a quarter turn (warp becomes weft), or over to its
+  back. Other mirror images are separate weaves. So 3/1 twill is one weave with its 1/3 back, but
+  its Z and S forms are two.
+- The repeat is one size. A smaller weave counts only if it tiles that size: plain weave is among
+  the 4x4 weaves, and not among the 5x5 ones.
+- `find` doesn't tile a small grid to fill the repeat. It refuses it for its size.
 - A square weave that fits the loom only after a quarter turn is counted, and is drawn that way
-  round.
+  round. An oblong isn't turned on its side to fit, so 5x4 and 4x5 can have different weaves.
+- A number belongs to its four limits. Weaves are numbered from 1 under each choice of them.
 - The treadling is listed from the bottom pick up, so that the cloth on the loom looks as drawn.
 - If an option is given twice, its last value is used.
 - A pick is woven with one treadle, so the treadles limit the distinct rows.
+
+With a set-up:
+- A numbered weave fits if some copy with the repeat's own ends and picks can be woven across the
+  whole warp on my threading, within my treadles. With a tie-up, each pick has to come from one of
+  its treadles.
+- `draw` and `list` show the usual grid if that itself fits. Otherwise they show the fitting copy
+  whose written grid sorts first, with `.` before `x`.
+- `list` packs the weaves that fit three to a row. If none fits, it says that no weave is within
+  these limits.
+- `draw` and `find` make their usual refusals before they ask whether a weave fits.
+- The threading in words is mine, once through. The chart repeats it from the left edge, with a row
+  for each shaft from 1 to my highest. Chart and cloth have their usual width, or my threading's if
+  that's longer.
+- Without a tie-up, there's a treadle for each distinct row, numbered from the top pick down, and
+  none lifts an empty shaft.
+- With a tie-up, the chart and the words show all of my treadles in my order, even unused ones, each
+  with its shafts in rising order. Of two treadles tied alike, the treadling uses the first.
+- The heading's second line gives my highest shaft, and the number of treadles in the plan.
