@@ -2,15 +2,36 @@
 // share a treadle.
 import ./grid { Grid }
 
+pub const max_shafts = 9
+pub const max_treadles = 10
+
 // Shafts and treadles are counted from 0 here.
 pub data Draft {
   shafts: Size,
-  threading: List<Size>,     // the shaft of each end
+  threading: List<Size>,     // the shaft of each end, repeated across the warp
   tie_up: List<List<Bool>>,  // for each treadle, whether it lifts each shaft
   treadling: List<Size>,     // the treadle of each pick
 }
 
 pub fn Draft.treadles(self) -> Size { @tie_up.size }
+
+// The draft names only shafts and treadles that it has.
+pub spec fn Draft.is_complete(self) -> Bool {
+  @threading.size > 0
+    and (every shaft in @threading { shaft < @shafts })
+    and (every treadle in @treadling { treadle < @treadles() })
+    and every lifts in @tie_up { lifts.size == @shafts }
+}
+
+// Each pick's treadle lifts exactly the ends that the grid has on top, however wide the warp is.
+pub spec fn Draft.weaves(self, grid: Grid) -> Bool {
+  @is_complete() and @treadling.size == grid.repeat.picks and every end: Size {
+    every pick in 0..grid.repeat.picks {
+      @tie_up[@treadling[pick]][@threading[end % @threading.size]]
+        == grid.is_warp_up(end % grid.repeat.ends, pick)
+    }
+  }
+}
 
 pub fn columns(grid: Grid) -> List<u32> {
   List.filled_by(grid.repeat.ends, end => grid.column(end))
@@ -24,15 +45,7 @@ pub fn treadles_needed(grid: Grid) -> Size { Set.of(rows(grid)).size }
 pub fn Draft.new(grid: Grid) -> Draft {
   claim never panics
   claim result.shafts == shafts_needed(grid) and result.treadles() == treadles_needed(grid)
-  claim result.threading.size == grid.repeat.ends and result.treadling.size == grid.repeat.picks
-  claim every shaft in result.threading { shaft < result.shafts }
-  claim every treadle in result.treadling { treadle < result.treadles() }
-  claim every lifts in result.tie_up { lifts.size == result.shafts }
-
-  // Each pick's treadle lifts exactly the ends that the grid has on top.
-  claim every end in 0..grid.repeat.ends, pick in 0..grid.repeat.picks {
-    result.tie_up[result.treadling[pick]][result.threading[end]] == grid.is_warp_up(end, pick)
-  }
+  claim result.threading.size == grid.repeat.ends and result.weaves(grid)
 
   shafts = group_alike(columns(grid))
   treadles = group_alike(rows(grid))

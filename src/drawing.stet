@@ -1,46 +1,60 @@
 // Draws weaves for a terminal. A cell is two characters wide, which makes it about square.
-import ./draft { Draft, shafts_needed, treadles_needed }
+import ./draft { Draft }
 import ./floats { longest_float }
 import ./grid { Grid, Place, Side }
-import ./plan { is_plan_for, plan_lines }
+import ./plan { is_plan_for, is_small, plan_lines }
 
 const warp_cell = "██"
 const weft_cell = "░░"
 
 // A weave's heading, its chart, and the same plan in words.
-pub fn page(number: Int, count: Int, grid: Grid) -> Text {
-  spec needs = "{shafts_needed(grid)} shafts, {treadles_needed(grid)} treadles"
+pub fn page(number: Int, count: Int, grid: Grid, draft: Draft) -> Text {
+  proved require draft.weaves(grid), is_small(draft)
+
+  spec needs = "{draft.shafts} shafts, {draft.treadles()} treadles"
   claim longest_float(grid) is some(float)
     and result.starts_with("Weave {number} of {count}: {grid}\n{needs}, longest float {float}\n")
 
-  spec words = plan_lines(Draft(grid))
-  claim result.ends_with("\n{words.join("\n")}") and is_plan_for(words, grid)
-  claim result.contains(cloth_lines(grid, Draft(grid)).join("\n"))
+  spec words = plan_lines(draft)
+  claim result.ends_with("\n{words.join("\n")}")
+  claim is_plan_for(words, grid, draft.threading.size, draft.shafts, draft.treadles())
+  claim result.contains(cloth_lines(grid, draft).join("\n"))
 
   // The legend says what the drawn cells mean.
   claim result.contains("{cell_for(true)} warp on top   {cell_for(false)} weft on top")
 
-  draft = Draft(grid)
   float = longest_float(grid) else panic("a numbered weave binds every thread")
   heading: List<Text> = [
     "Weave {number} of {count}: {grid}",
     "{draft.shafts} shafts, {draft.treadles()} treadles, longest float {float}",
   ]
   legend: List<Text> = ["{warp_cell} warp on top   {weft_cell} weft on top   o shaft lifted"]
-  sections = [heading, shaft_lines(draft), cloth_lines(grid, draft), legend, plan_lines(draft)]
+  sections = [
+    heading,
+    shaft_lines(grid, draft),
+    cloth_lines(grid, draft),
+    legend,
+    plan_lines(draft),
+  ]
   sections.map(lines => lines.join("\n")).join("\n\n")
 }
 
 // Enough whole repeats to show how the pattern runs on.
 fn repeats_shown(side: Side) -> Int { 12.ceil_div(side) }
 
+// A long threading is shown whole, even if the cloth then ends partway through a repeat.
+fn ends_shown(grid: Grid, draft: Draft) -> Size {
+  max(grid.repeat.ends * repeats_shown(grid.repeat.ends), draft.threading.size)
+}
+
 // The threading, with the tie-up on its right. The first shaft is the nearest to the cloth.
-fn shaft_lines(draft: Draft) -> List<Text> {
+fn shaft_lines(grid: Grid, draft: Draft) -> List<Text> {
+  warp = List.filled_by(ends_shown(grid, draft), end => draft.threading[end % draft.threading.size])
   var lines = List<Text>()
   for shaft in reverse 0..draft.shafts {
-    ends = draft.threading.map(each => if each == shaft { "{shaft + 1} " } else { ". " }).join("")
+    ends = warp.map(each => if each == shaft { "{shaft + 1} " } else { ". " }).join("")
     ties = draft.tie_up.map(lifts => if lifts[shaft] { "o" } else { "." }).join(" ")
-    lines.push("{ends.repeat(repeats_shown(draft.threading.size))}  {ties}")
+    lines.push("{ends}  {ties}")
   }
 
   lines
@@ -49,9 +63,11 @@ fn shaft_lines(draft: Draft) -> List<Text> {
 // The cloth, with the treadling on its right.
 fn cloth_lines(grid: Grid, draft: Draft) -> List<Text> {
   claim result.size >= 2 * grid.repeat.picks
-  claim every pick, line in result { shows_pick(line, grid, pick, 2 * grid.repeat.ends) }
+  claim every pick, line in result {
+    shows_pick(line, grid, pick, max(2 * grid.repeat.ends, draft.threading.size))
+  }
 
-  ends = grid.repeat.ends * repeats_shown(grid.repeat.ends)
+  ends = ends_shown(grid, draft)
   List.filled_by(grid.repeat.picks * repeats_shown(grid.repeat.picks), line => {
     pick = line % grid.repeat.picks
     treadles = List.filled_by(draft.treadles(), each => if each == draft.treadling[pick] {

@@ -12,7 +12,7 @@ fn expect_true_page(number: Int, count: Int, grid: Grid) {
   treadles = model.count_distinct(cloth)
   float = model.longest_float(cloth) else panic("only a bound weave is drawn")
 
-  text = page(number, count, grid)
+  text = page(number, count, grid, Draft(grid))
   sections = text.split_text("\n\n").map(section => section.lines())
   [heading, shaft_lines, pick_lines, _, plan_lines] =
     sections else panic("a page has five sections")
@@ -63,9 +63,41 @@ test "the page of any weave that binds every thread is true" (sample: AnyGrid) {
 }
 
 test "the heading gives the shafts, the treadles and the longest float, in that order" {
-  text = page(2, 9, grid_of("xx.../..xx./x.x.x"))
+  grid = grid_of("xx.../..xx./x.x.x")
+  text = page(2, 9, grid, Draft(grid))
   expect text.lines()[..2]
     == ["Weave 2 of 9: xx.../..xx./x.x.x", "5 shafts, 3 treadles, longest float 3"]
+}
+
+// Plain weave, on a threading that alternates between shaft 1 and shaft 9.
+fn plain_weave_page(ends: Size, treadles: Size) -> List<Text> {
+  lifting = List.filled_by(9, shaft => List.filled_by(9, other => other == shaft))
+  draft = Draft {
+    shafts: 9,
+    threading: List.filled_by(ends, end => Size(end % 2 * 8)),
+    tie_up: List.filled(treadles - 1, lifting[0]) + [lifting[8]],
+    treadling: [0, treadles - 1],
+  }
+
+  page(1, 1, grid_of(samples.plain), draft).lines().map(line => "{line}")
+}
+
+test "the chart is as wide as usual, or as the threading if that's longer" {
+  (ends, width) = each((2, 12), (10, 12), (12, 12), (14, 14), (24, 24))
+  lines = plain_weave_page(ends, treadles: 2)
+  expect lines[3] == "{". 9 ".repeat(width / 2)}  . o"
+  expect lines[4] == "{". ".repeat(width)}  . ."
+  expect lines[11] == "{"1 . ".repeat(width / 2)}  o ."
+  expect lines[13] == "{"██░░".repeat(width / 2)}  1 ."
+  expect lines[28] == "Threading, left to right:{" 1 9".repeat(ends / 2)}"
+}
+
+test "treadle 10 is written in full, starting in its own column" {
+  lines = plain_weave_page(ends: 2, treadles: 10)
+  expect lines[1] == "9 shafts, 10 treadles, longest float 1"
+  expect lines[3] == ". 9 . 9 . 9 . 9 . 9 . 9   . . . . . . . . . o"
+  expect lines[14] == "░░██░░██░░██░░██░░██░░██  . . . . . . . . . 10"
+  expect lines.last_items(2) == ["Treadle 10 lifts: 9", "Treadling, bottom to top: 10 1"]
 }
 
 test "each swatch stands under its own number" (drawn: List<AnyGrid>) {

@@ -2,6 +2,7 @@ import cli
 import io
 import system
 import ./catalog { Catalog }
+import ./draft { Draft }
 import ./drawing
 import ./grid { Grid, Repeat }
 import ./limits { Limit, Limits }
@@ -51,7 +52,7 @@ fn answer(command: Command, catalog: Catalog) -> Text {
     :count => succeeds and result == "{catalog.count()}"
     :list => succeeds and result == list(catalog)
     :draw(number) => if catalog.weave(number) is some(grid) {
-      succeeds and result == drawing.page(number, catalog.count(), grid)
+      succeeds and result == drawing.page(number, catalog.count(), grid, Draft(grid))
     } else {
       fails
     }
@@ -65,7 +66,10 @@ fn answer(command: Command, catalog: Catalog) -> Text {
   match command {
     :count => "{catalog.count()}"
     :list => list(catalog)
-    :draw(number) => drawing.page(number, catalog.count(), lookup.weave(catalog, number))
+    :draw(number) => {
+      grid = lookup.weave(catalog, number)
+      drawing.page(number, catalog.count(), grid, Draft(grid))
+    }
     :find(grid) => "{lookup.number(catalog, grid)}"
   }
 }

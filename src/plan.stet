@@ -1,22 +1,28 @@
 // Puts a draft into words that a weaver can follow at the loom.
-import ./draft { Draft, shafts_needed, treadles_needed }
-import ./grid { Grid, max_side }
+import ./draft { Draft, max_shafts, max_treadles }
+import ./grid { Grid }
 
-// A weaver who follows these lines makes the grid, with no more shafts or treadles than it needs.
-pub spec fn is_plan_for(lines: [Text], grid: Grid) -> Bool {
-  ends = grid.repeat.ends
+// A weaver who threads `ends` ends as these lines say, and repeats that across a warp of any width,
+// makes the grid with no more than these shafts and treadles.
+pub spec fn is_plan_for(lines: [Text], grid: Grid, ends: Int, shafts: Int, treadles: Int) -> Bool {
   picks = grid.repeat.picks
-  lines.size == treadles_needed(grid) + 2
+  ends > 0
+    and treadles > 0
+    and lines.size == treadles + 2
     and has_digits(lines[0], "Threading, left to right: ", ends)
-    and has_digits(lines[lines.size - 1], "Treadling, bottom to top: ", picks)
-    and every end in 0..ends, pick in 0..picks {
-      shaft = digit_in(lines[0], ends, end)
-      treadle = digit_in(lines[lines.size - 1], picks, picks - 1 - pick)
-      1 <= shaft <= shafts_needed(grid)
-        and 1 <= treadle <= treadles_needed(grid)
-        and lines[treadle].starts_with("Treadle {treadle} lifts: ")
-        and lifts_only_up_to(lines[treadle], shafts_needed(grid))
-        and lifts_shaft(lines[treadle], shaft) == grid.is_warp_up(end, pick)
+    and lines[treadles + 1].starts_with("Treadling, bottom to top: ")
+    and treadles_in(lines[treadles + 1]).size == picks
+    and every end: Size {
+      every pick in 0..picks {
+        shaft = digit_in(lines[0], ends, end % ends)
+        treadle = number_in(treadles_in(lines[treadles + 1])[picks - 1 - pick])
+        1 <= shaft <= shafts
+          and 1 <= treadle <= treadles
+          and lines[treadle].starts_with(tie_label(treadle))
+          and lifts_only_up_to(lines[treadle], treadle, shafts)
+          and lifts_shaft(lines[treadle], treadle, shaft)
+            == grid.is_warp_up(end % grid.repeat.ends, pick)
+      }
     }
 }
 
@@ -32,16 +38,33 @@ spec fn digit_in(line: [u8], count: Int, at: Int) -> Int {
   Int(line.get(line.size + 1 - 2 * (count - at)) else 0) - '0'
 }
 
+// The words of the treadling, after its label.
+spec fn treadles_in(line: [u8]) -> [[u8]] {
+  label = "Treadling, bottom to top: "
+  if line.size >= label.size { line[label.size..].parts(' ') } else { [] }
+}
+
+// The number from 1 to 10 that a word spells, or else 0.
+spec fn number_in(word: [u8]) -> Int {
+  match word {
+    [digit] if '1' <= digit <= '9' => Int(digit) - '0'
+    ['1', '0'] => 10
+    else => 0
+  }
+}
+
+spec fn tie_label(treadle: Int) -> [u8] { "Treadle {treadle} lifts: " }
+
 // The shaft's number is a word of its own, after the label.
-spec fn lifts_shaft(line: [u8], shaft: Int) -> Bool {
-  any at in "Treadle 1 lifts: ".size..line.size {
+spec fn lifts_shaft(line: [u8], treadle: Int, shaft: Int) -> Bool {
+  any at in tie_label(treadle).size..line.size {
     line[at] == '0' + shaft and line[at - 1] == ' ' and (at + 1 == line.size or line[at + 1] == ' ')
   }
 }
 
 // After the label there are only the numbers of shafts, with spaces between them.
-spec fn lifts_only_up_to(line: [u8], shafts: Int) -> Bool {
-  first = "Treadle 1 lifts: ".size
+spec fn lifts_only_up_to(line: [u8], treadle: Int, shafts: Int) -> Bool {
+  first = tie_label(treadle).size
   every at in first..line.size {
     if (at - first) % 2 == 0 { '1' <= line[at] <= '0' + shafts } else { line[at] == ' ' }
   }
@@ -52,21 +75,23 @@ spec fn lists(line: [u8], label: [u8], places: [Size]) -> Bool {
     and every at, place in places { line[label.size + 2 * at] == '1' + place }
 }
 
-// Each of the draft's numbers is one digit, as it is for any grid.
-spec fn is_small(draft: Draft) -> Bool {
-  draft.shafts <= max_side
-    and draft.treadles() <= max_side
-    and (every shaft in draft.threading { shaft < max_side })
-    and (every treadle in draft.treadling { treadle < max_side })
-    and every lifts in draft.tie_up { lifts.size == draft.shafts }
+spec fn lists_treadles(line: [u8], treadles: [Size]) -> Bool {
+  line.starts_with("Treadling, bottom to top: ")
+    and treadles_in(line).size == treadles.size
+    and every at, treadle in treadles { number_in(treadles_in(line)[at]) == treadle + 1 }
+}
+
+// Each of the draft's numbers is one digit, apart from treadle 10.
+pub spec fn is_small(draft: Draft) -> Bool {
+  draft.shafts <= max_shafts and draft.treadles() <= max_treadles
 }
 
 pub fn plan_lines(draft: Draft) -> List<Text> {
-  proved require is_small(draft)
+  proved require draft.is_complete(), is_small(draft), draft.treadling.size > 0
 
   claim result.size == draft.treadles() + 2
   claim lists(result[0], "Threading, left to right: ", draft.threading)
-  claim lists(result[result.size - 1], "Treadling, bottom to top: ", draft.treadling.reversed())
+  claim lists_treadles(result[result.size - 1], draft.treadling.reversed())
   claim every treadle, lifts in draft.tie_up { is_tie(result[treadle + 1], treadle, lifts) }
 
   var lines: List<Text> = ["Threading, left to right: {counted_from_one(draft.threading)}"]
@@ -78,13 +103,13 @@ pub fn plan_lines(draft: Draft) -> List<Text> {
 }
 
 spec fn is_tie(line: [u8], treadle: Int, lifts: [Bool]) -> Bool {
-  line.starts_with("Treadle {treadle + 1} lifts: ")
-    and lifts_only_up_to(line, lifts.size)
-    and every shaft, is_lifted in lifts { lifts_shaft(line, shaft + 1) == is_lifted }
+  line.starts_with(tie_label(treadle + 1))
+    and lifts_only_up_to(line, treadle + 1, lifts.size)
+    and every shaft, is_lifted in lifts { lifts_shaft(line, treadle + 1, shaft + 1) == is_lifted }
 }
 
 fn tie_line(treadle: Size, lifts: [Bool]) -> Text {
-  proved require treadle < max_side, lifts.size <= max_side
+  proved require treadle < max_treadles, lifts.size <= max_shafts
 
   claim is_tie(result, treadle, lifts)
 
@@ -93,7 +118,7 @@ fn tie_line(treadle: Size, lifts: [Bool]) -> Text {
 }
 
 fn counted_from_one(places: [Size]) -> Text {
-  claim if every place in places { place < max_side } { lists(result, "", places) }
+  claim if every place in places { place < max_shafts } { lists(result, "", places) }
 
   places.map(place => "{place + 1}").join(" ")
 }
