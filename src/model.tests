@@ -129,3 +129,40 @@ pub fn count(ends: Int, picks: Int, shafts: Int, treadles: Int, float: Int) -> I
 
   total
 }
+
+// A loom as it's set up. Shafts are counted from 1, and `tie_up` is empty if none was given.
+pub data Setup { threading: List<Int>, tie_up: List<List<Int>> }
+
+// The shafts of the ends that a pick has on top, in rising order, or none if that would raise other
+// ends too. Any threading is back in step with any repeat well within this warp.
+fn Setup.shafts_to_lift(self, pick: [Bool]) -> List<Int>? {
+  var up = List<Int>(), down = List<Int>()
+  for end in 0..250 {
+    shaft = @threading[end % @threading.size]
+    if pick[end % pick.size] { up.push_unique(shaft) } else { down.push_unique(shaft) }
+    if up.has(shaft) and down.has(shaft) { return none }
+  }
+
+  up.sorted()
+}
+
+// The tie-up, and the treadle of each pick counted from 1, or none if the cloth can't be woven.
+pub fn Setup.treadled(self, cloth: Cloth, treadles: Int) -> (List<List<Int>>, List<Int>)? {
+  var tie_up = @tie_up.map(shafts => shafts.sorted()), treadling = List<Int>()
+  for pick in cloth {
+    shafts = try @shafts_to_lift(pick)
+    if @tie_up.is_empty() { tie_up.push_unique(shafts) }
+    treadling.push(1 + (try tie_up.find(shafts)))
+  }
+
+  if tie_up.size <= treadles { (tie_up, treadling) } else { none }
+}
+
+fn digits(text: Str) -> List<Int> { text.bytes.map(digit => Int(digit) - '0') }
+
+pub fn setup(threading: Str, tie_up: Str) -> Setup {
+  Setup {
+    threading: digits(threading),
+    tie_up: if tie_up.is_empty() { [] } else { tie_up.split('/').map(shafts => digits(shafts)) },
+  }
+}

@@ -11,6 +11,9 @@ pub data Threading { shafts: List<Shaft> } where 1 <= shafts.size <= max_threadi
 // The shafts that each treadle lifts.
 pub data TieUp { treadles: List<List<Shaft>> } where 1 <= treadles.size <= max_treadles
 
+pub data Setup { threading: Threading, tie_up: TieUp? }
+  where tie_up is not some(given) or given.lifts_only(shaft => threading.shafts.has(shaft))
+
 // The number of the highest shaft that has an end on it, counted from 1.
 pub fn Threading.highest_shaft(self) -> Size {
   claim @shafts.has(result - 1) and every shaft in @shafts { shaft < result }

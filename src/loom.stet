@@ -1,0 +1,114 @@
+// What a loom can weave as it's already set up, and how to treadle it.
+import ./draft { Draft, rows, treadles_needed }
+import ./grid { Grid, Side, low_bits }
+import ./limits { Limits }
+import ./setup { Setup, Shaft, Threading }
+
+// The draft has this threading, and this tie-up if there is one.
+pub spec fn keeps(draft: Draft, setup: Setup) -> Bool {
+  draft.threading == setup.threading.shafts
+    and draft.shafts == setup.threading.highest_shaft()
+    and if setup.tie_up is some(given) {
+      draft.treadles() == given.treadles.size and every treadle, lifts in draft.tie_up {
+        every shaft, is_lifted in lifts { is_lifted == given.treadles[treadle].has(shaft) }
+      }
+    }
+}
+
+// There's some way to weave the grid as it stands, without changing the set-up.
+pub spec fn fits(grid: Grid, setup: Setup, limits: Limits) -> Bool {
+  grid.repeat == limits.repeat and any draft: Draft {
+    keeps(draft, setup) and draft.treadles() <= limits.treadles and draft.weaves(grid)
+  }
+}
+
+// The set-up calls for no more shafts or treadles than the limits allow.
+pub spec fn is_within(setup: Setup, limits: Limits) -> Bool {
+  setup.threading.highest_shaft() <= limits.shafts
+    and if setup.tie_up is some(given) { given.treadles.size <= limits.treadles }
+}
+
+// There are at most 32 possible rows, and a count tries millions of grids, so each row is judged
+// just once.
+pub type Loom { pub readonly setup: Setup, pub readonly limits: Limits, can_weave_row: List<Bool> }
+
+pub fn Loom.new(setup: Setup, limits: Limits) -> Loom {
+  proved require is_within(setup, limits)
+
+  claim result.setup == setup and result.limits == limits
+
+  ends = limits.repeat.ends
+  can_weave_row = List.filled_by(1 << ends, row => is_weavable(setup, u32(row), ends))
+  Loom { setup, limits, can_weave_row }
+}
+
+fn is_up(row: u32, ends: Side, end: Size) -> Bool { (row >> (end % ends)) & 1 == 1 }
+
+// Each shaft has to do what its first end does. An empty shaft stays down.
+fn lifts_for(threading: Threading, row: u32, ends: Side) -> List<Bool> {
+  List.filled_by(
+    threading.highest_shaft(),
+    shaft => threading.shafts.find(shaft) is some(end) and is_up(row, ends, end),
+  )
+}
+
+fn tied_lifts(threading: Threading, treadles: [List<Shaft>]) -> List<List<Bool>> {
+  treadles.map(tied => List.filled_by(threading.highest_shaft(), shaft => tied.has(shaft)))
+}
+
+fn is_weavable(setup: Setup, row: u32, ends: Side) -> Bool {
+  shafts = setup.threading.shafts
+  lifts = lifts_for(setup.threading, row, ends)
+
+  // After this many ends, the threading and the repeat start together again.
+  for end in 0..shafts.size * ends {
+    if lifts[shafts[end % shafts.size]] != is_up(row, ends, end) { return false }
+  }
+
+  setup.tie_up is not some(given) or tied_lifts(setup.threading, given.treadles).has(lifts)
+}
+
+pub fn Loom.can_weave(self, grid: Grid) -> Bool {
+  claim result == fits(grid, @setup, @limits)
+
+  if grid.repeat != @limits.repeat { return false }
+  for pick in 0..grid.repeat.picks {
+    if not @can_weave_row[grid.row(pick)] { return false }
+  }
+
+  treadles_needed(grid) <= @limits.treadles
+}
+
+pub fn Loom.draft(self, grid: Grid) -> Draft {
+  proved require fits(grid, @setup, @limits)
+
+  claim keeps(result, @setup) and result.weaves(grid)
+  claim result.shafts <= @limits.shafts and result.treadles() <= @limits.treadles
+  claim if @setup.tie_up is none { result.treadles() == treadles_needed(grid) }
+
+  // No treadle lifts an empty shaft.
+  claim every lifts in result.tie_up {
+    every shaft, is_lifted in lifts {
+      if is_lifted { result.threading.has(shaft) }
+    }
+  }
+
+  threading = @setup.threading
+  tie_up = if @setup.tie_up is some(given) {
+    tied_lifts(threading, given.treadles)
+  } else {
+    Set.of(rows(grid)).keys().map(row => lifts_for(threading, row, grid.repeat.ends))
+  }
+
+  treadling: List<Size> = rows(grid).map(row => {
+    tie_up.find(lifts_for(threading, row, grid.repeat.ends))
+      else panic("a grid that fits has a treadle for each pick")
+  })
+
+  Draft {
+    shafts: threading.highest_shaft(),
+    threading: threading.shafts.map(shaft => Size(shaft)),
+    tie_up,
+    treadling,
+  }
+}
