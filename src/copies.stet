@@ -142,3 +142,24 @@ pub fn lowest_copy(grid: Grid) -> Grid {
 
   lowest
 }
+
+// Every copy that has the grid's own repeat. A symmetrical grid has some of them more than once.
+pub fn all_copies(grid: Grid) -> List<Grid> {
+  claim every other in result { is_copy(grid, other) and other.repeat == grid.repeat }
+  claim every other: Grid {
+    if is_copy(grid, other) and other.repeat == grid.repeat { result.has(other) }
+  }
+
+  Turn.all
+    .filter(turn => turned_repeat(grid.repeat, turn) == grid.repeat)
+    .flat_map(turn => all_shifts(turned(grid, turn)))
+}
+
+fn all_shifts(cloth: Grid) -> List<Grid> {
+  var shifts = List<Grid>()
+  for across in 0..cloth.repeat.ends {
+    for down in 0..cloth.repeat.picks { shifts.push(cloth.shifted(across, down)) }
+  }
+
+  shifts
+}

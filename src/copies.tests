@@ -23,3 +23,9 @@ test "all of the model's copies have one lowest copy, which is among them" (samp
   expect all.has(lowest)
   expect all.all(grid => lowest_copy(grid) == lowest)
 }
+
+test "a grid's copies are the model's" (sample: AnyGrid) {
+  grid = sample.grid()
+  expect Set.of(all_copies(grid).map(other => "{other}"))
+    == Set.of(model.copies(model.parsed("{grid}")).map(cloth => model.written(cloth)))
+}

@@ -1,4 +1,5 @@
 // What a loom can weave as it's already set up, and how to treadle it.
+import ./copies { all_copies, is_copy }
 import ./draft { Draft, rows, treadles_needed }
 import ./grid { Grid, Side, low_bits }
 import ./limits { Limits }
@@ -20,6 +21,11 @@ pub spec fn fits(grid: Grid, setup: Setup, limits: Limits) -> Bool {
   grid.repeat == limits.repeat and any draft: Draft {
     keeps(draft, setup) and draft.treadles() <= limits.treadles and draft.weaves(grid)
   }
+}
+
+// The weave can be shifted and turned so that it fits.
+pub spec fn has_fitting_copy(weave: Grid, setup: Setup, limits: Limits) -> Bool {
+  any grid: Grid { is_copy(weave, grid) and fits(grid, setup, limits) }
 }
 
 // The set-up calls for no more shafts or treadles than the limits allow.
@@ -77,6 +83,26 @@ pub fn Loom.can_weave(self, grid: Grid) -> Bool {
   }
 
   treadles_needed(grid) <= @limits.treadles
+}
+
+// The weave as it stands if that fits, or else the fitting copy whose written grid sorts first.
+pub fn Loom.fitting_copy(self, weave: Grid) -> Grid? {
+  proved require weave.repeat == @limits.repeat
+
+  claim (result is not none) == has_fitting_copy(weave, @setup, @limits)
+  claim if result is some(grid) { is_copy(weave, grid) and fits(grid, @setup, @limits) }
+  claim if fits(weave, @setup, @limits) {
+    result == weave
+  } else {
+    every other: Grid {
+      if is_copy(weave, other) and fits(other, @setup, @limits) {
+        result is some(grid) and "{grid}" <= "{other}"
+      }
+    }
+  }
+
+  if @can_weave(weave) { return weave }
+  all_copies(weave).filter(grid => @can_weave(grid)).min_by(grid => "{grid}")
 }
 
 pub fn Loom.draft(self, grid: Grid) -> Draft {

@@ -1,6 +1,6 @@
 import ./grid { Repeat }
 import ./model { Cloth }
-import ./samples { grid_of, setup_of }
+import ./samples { AnyGrid, grid_of, setup_of }
 
 fn loom_of(threading: Str, tie_up: Str, repeat: Repeat, treadles: Int) -> Loom {
   Loom(setup_of(threading, tie_up), Limits { repeat, shafts: 9, treadles, float: 4 })
@@ -49,4 +49,32 @@ test "a threading that suits the first repeat has to suit the later ones too" {
 test "a grid of another size doesn't fit" {
   loom = loom_of("1234", "", Repeat { ends: 4, picks: 4 }, treadles: 4)
   expect not loom.can_weave(grid_of(each(samples.plain, samples.satin)))
+}
+
+test "a grid that fits is kept, and another gives way to the fitting copy that sorts first" {
+  twill = grid_of(samples.twill)
+  expect loom_of("1234", "", twill.repeat, treadles: 4).fitting_copy(twill) == twill
+  expect loom_of("1234", "13/24", twill.repeat, treadles: 4).fitting_copy(twill) is none
+  expect loom_of("1232", "", twill.repeat, treadles: 4).fitting_copy(twill) is none
+  expect loom_of("1234", "12/34", twill.repeat, 4).fitting_copy(grid_of("x..x/x..x/x..x/.xx."))
+    == grid_of("..xx/..xx/..xx/xx..")
+}
+
+test "a square is turned to fit, but an oblong isn't turned on its side" {
+  square = grid_of("xx../..xx/xx../..xx")
+  expect loom_of("12", "", square.repeat, treadles: 2).fitting_copy(square)
+    == grid_of(".x.x/.x.x/x.x./x.x.")
+
+  oblong = grid_of("xx../..xx")
+  expect loom_of("12", "", oblong.repeat, treadles: 2).fitting_copy(oblong) is none
+}
+
+test "the fitting copy of any grid is the model's" (sample: AnyGrid) {
+  set_time_limit(120s)
+  weave = sample.grid()
+  for (threading, tie_up) in [("1232", ""), ("12341", ""), ("121", ""), ("12345", "1/23/24/135")] {
+    shown = model.setup(threading, tie_up).shown(model.parsed("{weave}"), treadles: 4)
+    expect loom_of(threading, tie_up, weave.repeat, treadles: 4).fitting_copy(weave)
+      == shown.map(cloth => grid_of(model.written(cloth)))
+  }
 }

@@ -158,6 +158,15 @@ pub fn Setup.treadled(self, cloth: Cloth, treadles: Int) -> (List<List<Int>>, Li
   if tie_up.size <= treadles { (tie_up, treadling) } else { none }
 }
 
+// The copy of a weave that's shown for this set-up, or none if no copy can be woven.
+pub fn Setup.shown(self, usual: Cloth, treadles: Int) -> Cloth? {
+  fitting = copies(usual).filter(cloth => @treadled(cloth, treadles) is not none)
+  if fitting.has(usual) { return usual }
+
+  // A row sorts as it's written, since false comes before true as . does before x.
+  fitting.sorted().first()
+}
+
 fn digits(text: Str) -> List<Int> { text.bytes.map(digit => Int(digit) - '0') }
 
 pub fn setup(threading: Str, tie_up: Str) -> Setup {
