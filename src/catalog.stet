@@ -56,14 +56,6 @@ pub fn Catalog.weave(self, number: Int) -> Grid? {
   if 1 <= number <= @count() { @limits.on_the_loom(@weaves[number - 1]) } else { none }
 }
 
-// Every weave, in the order of their numbers.
-pub fn Catalog.all(self) -> List<Grid> {
-  claim result.size == @count()
-  claim every at, grid in result { @weave(at + 1) == grid }
-
-  @weaves.map(weave => @limits.on_the_loom(weave))
-}
-
 // Returns none if the limits refuse the grid.
 pub fn Catalog.number_of(self, grid: Grid) -> Int? {
   claim (result is not none) == @limits.allows_either_way(grid)

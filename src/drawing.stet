@@ -2,6 +2,7 @@
 import ./draft { Draft }
 import ./floats { longest_float }
 import ./grid { Grid, Place, Side }
+import ./offer { Numbered }
 import ./plan { is_plan_for, is_small, plan_lines }
 
 const warp_cell = "██"
@@ -109,14 +110,14 @@ fn pick_cells(grid: Grid, pick: Place, ends: Size) -> Text {
 const swatch_threads = 10  // two of the largest repeat
 const swatches_across = 3  // These fit in 80 columns.
 
-// A swatch of each weave, numbered from 1.
-pub fn gallery(weaves: [Grid]) -> Text {
-  claim before swatch(number, grid) { weaves.get(number - 1) == grid }
+// A swatch of each weave, under its number.
+pub fn gallery(weaves: [Numbered]) -> Text {
+  claim before swatch(number, grid) { weaves.has(Numbered { number, grid }) }
 
   var bands = List<Text>()
   for first in 0..weaves.size by swatches_across {
     band = weaves[first..].first_items(swatches_across)
-    bands.push(side_by_side(List.filled_by(band.size, at => swatch(first + at + 1, band[at]))))
+    bands.push(side_by_side(band.map(weave => swatch(weave.number, weave.grid))))
   }
 
   bands.join("\n\n")

@@ -101,13 +101,14 @@ test "treadle 10 is written in full, starting in its own column" {
 }
 
 test "each swatch stands under its own number" (drawn: List<AnyGrid>) {
-  weaves = drawn.map(sample => sample.grid())
+  weaves = List.filled_by(drawn.size, at => Numbered { number: 7 * at + 2, grid: drawn[at].grid() })
   text = gallery(weaves)
   bands = text.split_text("\n\n").list()
-  for at, grid in weaves {
+  for at, weave in weaves {
+    grid = weave.grid
     lines = bands[at / 3].lines()
     left = at % 3 * 24
-    expect lines[0][left..].first_bytes(20).trim_end() == "Weave {at + 1}"
+    expect lines[0][left..].first_bytes(20).trim_end() == "Weave {weave.number}"
     for y in 0..10 {
       marks = lines[y + 1].char_list()
       for x in 0..10 {

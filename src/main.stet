@@ -1,12 +1,12 @@
 import cli
 import io
 import system
-import ./catalog { Catalog }
 import ./draft { Draft }
 import ./drawing
 import ./grid { Grid, Repeat }
 import ./limits { Limit, Limits }
 import ./lookup
+import ./offer { Offer }
 
 // Counts and draws the weaves that a loom can make.
 data Options {
@@ -38,19 +38,21 @@ fn Options.limits(self) -> Limits {
   Limits { repeat: @repeat, shafts: @shafts, treadles: @treadles, float: @float }
 }
 
-fn list(catalog: Catalog) -> Text {
-  claim if catalog.count() > 0 { result == drawing.gallery(catalog.all()) }
+fn list(offer: Offer) -> Text {
+  claim if offer.count() > 0 { result == drawing.gallery(offer.all()) }
 
-  if catalog.count() == 0 { return "No weave is within these limits." }
-  drawing.gallery(catalog.all())
+  weaves = offer.all()
+  if weaves.is_empty() { return "No weave is within these limits." }
+  drawing.gallery(weaves)
 }
 
-fn answer(command: Command, catalog: Catalog) -> Text {
+fn answer(command: Command, offer: Offer) -> Text {
+  spec catalog = offer.catalog
   claim never panics
   claim terminates
   claim match command {
-    :count => succeeds and result == "{catalog.count()}"
-    :list => succeeds and result == list(catalog)
+    :count => succeeds and result == "{offer.count()}"
+    :list => succeeds and result == list(offer)
     :draw(number) => if catalog.weave(number) is some(grid) {
       succeeds and result == drawing.page(number, catalog.count(), grid, Draft(grid))
     } else {
@@ -64,13 +66,13 @@ fn answer(command: Command, catalog: Catalog) -> Text {
   }
 
   match command {
-    :count => "{catalog.count()}"
-    :list => list(catalog)
+    :count => "{offer.count()}"
+    :list => list(offer)
     :draw(number) => {
-      grid = lookup.weave(catalog, number)
-      drawing.page(number, catalog.count(), grid, Draft(grid))
+      grid = lookup.weave(offer.catalog, number)
+      drawing.page(number, offer.catalog.count(), grid, Draft(grid))
     }
-    :find(grid) => "{lookup.number(catalog, grid)}"
+    :find(grid) => "{lookup.number(offer.catalog, grid)}"
   }
 }
 
@@ -80,10 +82,10 @@ fn main() -> u8 {
   // What's printed is the answer to the command that was typed, under the limits that were typed.
   claim cli.read<Options> called
   claim after cli.read<Options>(_, _, _, _, _) returned _ { answer called }
-  claim before answer(command, catalog) {
+  claim before answer(command, offer) {
     last cli.read<Options>(_, _, _, _, _) returned typed
       and command == typed.command
-      and catalog.limits == typed.limits()
+      and offer.catalog.limits == typed.limits()
   }
 
   claim after answer(_, _) returned text {
@@ -96,7 +98,7 @@ fn main() -> u8 {
   }
 
   options = cli.read<Options>("weaves") catch e { return cli.report(e) }
-  text = answer(options.command, Catalog(options.limits())) catch e {
+  text = answer(options.command, Offer(options.limits(), none)) catch e {
     return io.report(1, "weaves: {system.unquoted_line(e.reason)}")
   }
 

@@ -1,0 +1,60 @@
+// The weaves that the weaver is offered: those that fit her set-up, or all of them if she gave
+// none. The numbers come from the catalog, which never sees the set-up.
+import ./catalog { Catalog }
+import ./copies { is_copy }
+import ./draft { Draft }
+import ./grid { Grid }
+import ./limits { Limits }
+import ./loom { Loom, fits, has_fitting_copy, is_within }
+import ./setup { Setup }
+
+pub type Offer { pub readonly catalog: Catalog, pub readonly loom: Loom? }
+  claim if @loom is some(loom) { loom.limits == @catalog.limits }
+
+pub data Numbered { number: Int, grid: Grid }
+
+pub fn Offer.new(limits: Limits, setup: Setup?) -> Offer {
+  proved require if setup is some(given) { is_within(given, limits) }
+
+  claim never panics
+  claim terminates
+  claim result.catalog.limits == limits and result.loom?.setup == setup
+
+  Offer { catalog: Catalog(limits), loom: setup.map(given => Loom(given, limits)) }
+}
+
+// The weave with this number, as the copy that's shown. Returns none if it isn't offered.
+pub fn Offer.weave(self, number: Int) -> Grid? {
+  claim if @catalog.weave(number) is some(usual) and @loom is some(loom) {
+    result == loom.fitting_copy(usual)
+  } else {
+    result == @catalog.weave(number)
+  }
+
+  usual = try @catalog.weave(number)
+  if @loom is some(loom) { loom.fitting_copy(usual) } else { usual }
+}
+
+// Every weave that's offered, once each and in the order of their numbers.
+pub fn Offer.all(self) -> List<Numbered> {
+  claim every each in result { @weave(each.number) == each.grid }
+  claim every number: Int {
+    if @weave(number) is some(grid) { result.has(Numbered { number, grid }) }
+  }
+
+  claim every later in 1..result.size { result[later - 1].number < result[later].number }
+  claim if @loom is none { result.size == @catalog.count() }
+
+  var offered = List<Numbered>()
+  for number in 1..@catalog.count() + 1 {
+    if @weave(number) is some(grid) { offered.push(Numbered { number, grid }) }
+  }
+
+  offered
+}
+
+pub fn Offer.count(self) -> Size {
+  claim result == @all().size
+
+  if @loom is none { @catalog.count() } else { @all().size }
+}
