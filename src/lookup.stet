@@ -5,6 +5,9 @@ import ./draft { shafts_needed, treadles_needed }
 import ./grid { Grid, max_side }
 import ./likeness
 import ./limits { Limits, copy_is_allowed }
+import ./loom { Loom, has_fitting_copy }
+import ./offer { Offer }
+import ./setup { Setup }
 import ./soundness { Threads, holds_together, loose_threads }
 
 part proofs/lookup
@@ -27,6 +30,28 @@ pub fn weave(catalog: Catalog, wanted: Int) -> Grid {
 
     fail NoWeave { reason: "there's no weave {wanted}: {known}" }
   }
+}
+
+// The copy of a numbered weave that's shown, if the weave fits the set-up.
+pub fn offered(offer: Offer, wanted: Int) -> Grid {
+  claim succeeds == (offer.weave(wanted) is not none)
+  claim if succeeds { offer.weave(wanted) == result }
+
+  usual = weave(offer.catalog, wanted)
+  loom = offer.loom else return usual
+  loom.fitting_copy(usual)
+    else fail NoWeave { reason: "weave {wanted} can't be woven without {work_needed(loom, usual)}" }
+}
+
+fn work_needed(loom: Loom, unfit: Grid) -> Str {
+  proved require unfit.repeat == loom.limits.repeat
+
+  spec untied = Setup { threading: loom.setup.threading, tie_up: none }
+  claim result
+    == if has_fitting_copy(unfit, untied, loom.limits) { "retying" } else { "rethreading" }
+
+  any_tie_up = Loom(Setup { threading: loom.setup.threading, tie_up: none }, loom.limits)
+  if any_tie_up.fitting_copy(unfit) is none { "rethreading" } else { "retying" }
 }
 
 // The cloth can be shifted and turned so that it meets every limit.

@@ -1,21 +1,33 @@
 import cli
 import io
 import system
-import ./draft { Draft }
 import ./drawing
 import ./grid { Grid, Repeat }
 import ./limits { Limit, Limits }
 import ./lookup
 import ./offer { Offer }
+import ./setup { Setup, Threading, TieUp }
 
 // Counts and draws the weaves that a loom can make.
 data Options {
-  repeat: Repeat,   // ends by picks, up to 5x5
-  shafts: Limit,    // the most distinct columns that the loom can weave
-  treadles: Limit,  // the most distinct rows that the loom can weave
-  float: Limit,     // the most threads that a thread may pass unbound
+  repeat: Repeat,         // ends by picks, up to 5x5
+  shafts: Limit,          // the most distinct columns that the loom can weave
+  treadles: Limit,        // the most distinct rows that the loom can weave
+  float: Limit,           // the most threads that a thread may pass unbound
+  threading: Threading?,  // each end's shaft, such as 123432, to weave without rethreading
+  // the shafts that each treadle lifts, such as 12/23/34/41, to weave without retying
+  tie_up: TieUp?,
   command: Command,
 }
+  where threading is not some(threaded) or threaded.highest_shaft() <= shafts,
+    "--threading has a shaft above --shafts",
+    tie_up is none or threading is not none, "--tie-up needs --threading",
+    tie_up is not some(tied) or tied.treadles.size <= treadles,
+    "--tie-up has more treadles than --treadles",
+    tie_up is not some(tied) or tied.lifts_only(shaft => shaft < shafts),
+    "--tie-up has a shaft above --shafts",
+    (threading, tie_up) is not (some(threaded), some(tied)) or tied.suits(threaded),
+    "--tie-up lifts a shaft that --threading leaves empty"
 
 type Command =
   | count              // count the distinct sound weaves
@@ -28,6 +40,8 @@ Options is cli.Cli {
   shafts as "-s --shafts",
   treadles as "-t --treadles",
   float as "-f --float",
+  threading as "--threading SHAFTS",
+  tie_up as "--tie-up TREADLES",
   command as "COMMAND"
 }
 
@@ -36,6 +50,12 @@ fn Options.limits(self) -> Limits {
   claim result.shafts == @shafts and result.treadles == @treadles
 
   Limits { repeat: @repeat, shafts: @shafts, treadles: @treadles, float: @float }
+}
+
+fn Options.setup(self) -> Setup? {
+  claim result?.threading == @threading and result?.tie_up == @tie_up
+
+  Setup { threading: try @threading, tie_up: @tie_up }
 }
 
 fn list(offer: Offer) -> Text {
@@ -53,12 +73,13 @@ fn answer(command: Command, offer: Offer) -> Text {
   claim match command {
     :count => succeeds and result == "{offer.count()}"
     :list => succeeds and result == list(offer)
-    :draw(number) => if catalog.weave(number) is some(grid) {
-      succeeds and result == drawing.page(number, catalog.count(), grid, Draft(grid))
+    :draw(number) => if offer.weave(number) is some(grid) {
+      succeeds and result == drawing.page(number, catalog.count(), grid, offer.draft(grid))
     } else {
       fails
     }
-    :find(grid) => if lookup.number(catalog, grid) returns number {
+    :find(grid) => if lookup.number(catalog, grid) returns number
+        and offer.weave(number) is not none {
       succeeds and result == "{number}"
     } else {
       fails
@@ -69,23 +90,29 @@ fn answer(command: Command, offer: Offer) -> Text {
     :count => "{offer.count()}"
     :list => list(offer)
     :draw(number) => {
-      grid = lookup.weave(offer.catalog, number)
-      drawing.page(number, offer.catalog.count(), grid, Draft(grid))
+      grid = lookup.offered(offer, number)
+      drawing.page(number, offer.catalog.count(), grid, offer.draft(grid))
     }
-    :find(grid) => "{lookup.number(offer.catalog, grid)}"
+    :find(grid) => {
+      number = lookup.number(offer.catalog, grid)
+      _ = lookup.offered(offer, number)
+      "{number}"
+    }
   }
 }
 
 fn main() -> u8 {
   claim never panics
 
-  // What's printed is the answer to the command that was typed, under the limits that were typed.
+  // What's printed is the answer to the command that was typed, under the limits and the set-up
+  // that were typed.
   claim cli.read<Options> called
   claim after cli.read<Options>(_, _, _, _, _) returned _ { answer called }
   claim before answer(command, offer) {
     last cli.read<Options>(_, _, _, _, _) returned typed
       and command == typed.command
       and offer.catalog.limits == typed.limits()
+      and offer.loom?.setup == typed.setup()
   }
 
   claim after answer(_, _) returned text {
@@ -98,7 +125,7 @@ fn main() -> u8 {
   }
 
   options = cli.read<Options>("weaves") catch e { return cli.report(e) }
-  text = answer(options.command, Offer(options.limits(), none)) catch e {
+  text = answer(options.command, Offer(options.limits(), options.setup())) catch e {
     return io.report(1, "weaves: {system.unquoted_line(e.reason)}")
   }
 

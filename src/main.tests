@@ -49,6 +49,8 @@ test "the help says which option is which limit" with scenarios {
       ("-s, --shafts", "distinct columns"),
       ("-t, --treadles", "distinct rows"),
       ("-f, --float", "unbound"),
+      ("--threading", "each end's shaft"),
+      ("--tie-up", "each treadle lifts"),
     ] {
       expect run.stdout.lines().any(line => line.contains(option) and line.contains(meaning))
     }
@@ -214,6 +216,170 @@ test "count, list, draw and find agree on every number" with scenarios {
       expect model.is_allowed(cloth, shafts, treadles, float)
       expect swatches[number - 1] == Swatch { number, cloth: model.tiled(cloth, 10, 10) }
       expect output_of("find {model.written(cloth)} {loom}") == "{number}\n"
+    }
+  })
+}
+
+test "count prints how many weaves fit a set-up" with scenarios {
+  with_tool(() => {
+    for (options, count) in [
+      ("-t 6 -f 3 --threading 1234", 248),
+      ("-t 6 -f 3 --threading 1234 --tie-up 12/23/34/41/13/24", 30),
+      ("-t 3 -f 3 --threading 1232", 24),
+      ("-t 6 -f 3 --threading 123", 0),
+    ] {
+      expect output_of("count -r 4x4 -s 4 {options}") == "{count}\n"
+    }
+  })
+}
+
+const point_gallery = """
+  Weave 241               Weave 247               Weave 248
+  ░░██░░██░░██░░██░░██    ░░██░░██░░██░░██░░██    ░░██░░██░░██░░██░░██
+  ░░██░░██░░██░░██░░██    ░░██░░██░░██░░██░░██    ██░░██░░██░░██░░██░░
+  ░░██░░██░░██░░██░░██    ██░░██░░██░░██░░██░░    ░░██░░██░░██░░██░░██
+  ██░░██░░██░░██░░██░░    ██░░██░░██░░██░░██░░    ██░░██░░██░░██░░██░░
+  ░░██░░██░░██░░██░░██    ░░██░░██░░██░░██░░██    ░░██░░██░░██░░██░░██
+  ░░██░░██░░██░░██░░██    ░░██░░██░░██░░██░░██    ██░░██░░██░░██░░██░░
+  ░░██░░██░░██░░██░░██    ██░░██░░██░░██░░██░░    ░░██░░██░░██░░██░░██
+  ██░░██░░██░░██░░██░░    ██░░██░░██░░██░░██░░    ██░░██░░██░░██░░██░░
+  ░░██░░██░░██░░██░░██    ░░██░░██░░██░░██░░██    ░░██░░██░░██░░██░░██
+  ░░██░░██░░██░░██░░██    ░░██░░██░░██░░██░░██    ██░░██░░██░░██░░██░░
+  """
+
+test "list shows just the weaves that fit, or says that there are none" with scenarios {
+  with_tool(() => {
+    expect output_of("list -r 4x4 -s 4 -t 6 -f 3 --threading 123432") == "{point_gallery}\n"
+    expect output_of("list {tweed_loom} --threading 123") == "No weave is within these limits.\n"
+  })
+}
+
+const tied_page = """
+  Weave 3 of 7: ..xx/.xx./x..x/xx..
+  4 shafts, 5 treadles, longest float 2
+
+  . . . 4 . . . 4 . . . 4   . . o o .
+  . . 3 . . . 3 . . . 3 .   . o o . o
+  . 2 . . . 2 . . . 2 . .   o o . . o
+  1 . . . 1 . . . 1 . . .   o . . o o
+
+  ░░░░████░░░░████░░░░████  . . 3 . .
+  ░░████░░░░████░░░░████░░  . 2 . . .
+  ██░░░░████░░░░████░░░░██  . . . 4 .
+  ████░░░░████░░░░████░░░░  1 . . . .
+  ░░░░████░░░░████░░░░████  . . 3 . .
+  ░░████░░░░████░░░░████░░  . 2 . . .
+  ██░░░░████░░░░████░░░░██  . . . 4 .
+  ████░░░░████░░░░████░░░░  1 . . . .
+  ░░░░████░░░░████░░░░████  . . 3 . .
+  ░░████░░░░████░░░░████░░  . 2 . . .
+  ██░░░░████░░░░████░░░░██  . . . 4 .
+  ████░░░░████░░░░████░░░░  1 . . . .
+
+  ██ warp on top   ░░ weft on top   o shaft lifted
+
+  Threading, left to right: 1 2 3 4
+  Treadle 1 lifts: 1 2
+  Treadle 2 lifts: 2 3
+  Treadle 3 lifts: 3 4
+  Treadle 4 lifts: 1 4
+  Treadle 5 lifts: 1 2 3
+  Treadling, bottom to top: 1 4 2 3
+  """
+
+test "draw shows a tie-up as it was given, even its unused treadles" with scenarios {
+  with_tool(() => {
+    expect output_of("draw 3 -r 4x4 -s 4 -t 6 -f 2 --threading 1234 --tie-up 12/23/34/41/123")
+      == "{tied_page}\n"
+  })
+}
+
+const long_threading_page = """
+  Weave 1 of 1: .x/x.
+  4 shafts, 2 treadles, longest float 1
+
+  . . . 4 . . . 4 . . . 4 . .   o .
+  . . 3 . . . 3 . 3 . . . 3 .   . o
+  . 2 . . . 2 . . . 2 . . . 2   o .
+  1 . . . 1 . . . . . 1 . . .   . o
+
+  ░░██░░██░░██░░██░░██░░██░░██  1 .
+  ██░░██░░██░░██░░██░░██░░██░░  . 2
+  ░░██░░██░░██░░██░░██░░██░░██  1 .
+  ██░░██░░██░░██░░██░░██░░██░░  . 2
+  ░░██░░██░░██░░██░░██░░██░░██  1 .
+  ██░░██░░██░░██░░██░░██░░██░░  . 2
+  ░░██░░██░░██░░██░░██░░██░░██  1 .
+  ██░░██░░██░░██░░██░░██░░██░░  . 2
+  ░░██░░██░░██░░██░░██░░██░░██  1 .
+  ██░░██░░██░░██░░██░░██░░██░░  . 2
+  ░░██░░██░░██░░██░░██░░██░░██  1 .
+  ██░░██░░██░░██░░██░░██░░██░░  . 2
+
+  ██ warp on top   ░░ weft on top   o shaft lifted
+
+  Threading, left to right: 1 2 3 4 1 2 3 4 3 2 1 4 3 2
+  Treadle 1 lifts: 2 4
+  Treadle 2 lifts: 1 3
+  Treadling, bottom to top: 2 1
+  """
+
+test "draw shows the whole of a long threading" with scenarios {
+  with_tool(() => {
+    expect output_of("draw 1 -r 2x2 -s 4 -t 4 -f 1 --threading 12341234321432")
+      == "{long_threading_page}\n"
+  })
+}
+
+test "draw and find say whether a weave needs retying or rethreading" with scenarios {
+  with_tool(() => {
+    loom = "-r 4x4 -s 4 -t 6 -f 2"
+    for command in ["draw 7", "find x.x./.x.x/x.x./.x.x"] {
+      expect_refusal(
+        "{command} {loom} --threading 1234 --tie-up 12/23/34/41",
+        1,
+        "weave 7 can't be woven without retying",
+      )
+    }
+
+    for command in ["draw 4", "find xx../.xx./..xx/x..x"] {
+      for setup in ["--threading 1232", "--threading 1232 --tie-up 13/2"] {
+        expect_refusal("{command} {loom} {setup}", 1, "weave 4 can't be woven without rethreading")
+      }
+    }
+  })
+}
+
+test "draw and find make their usual refusals first" with scenarios {
+  command =
+    each("draw 0", "draw 8", "find x./.x", "find x.../.x../..x./...x", "find x.../xxx./..x./x.xx")
+  with_tool(() => {
+    usual = run_command("{command} {tweed_loom}")
+    expect usual.exit_code == 1
+    expect run_command("{command} {tweed_loom} --threading 123 --tie-up 1/2") == usual
+  })
+}
+
+test "every command refuses a set-up that's badly written or that the loom can't have"
+    with scenarios {
+  command = each("count", "list", "draw 99", "find x./.x")
+  bad_threading = "--threading must be 1 to 24 digits, each from 1 to 9, such as 123432"
+  bad_tie_up =
+    "--tie-up must be 1 to 10 treadles, each of different digits from 1 to 9, such as 12/23/34/41"
+  with_tool(() => {
+    for (setup, message) in [
+      ("--threading 1204", bad_threading),
+      ("--threading=", bad_threading),
+      ("--threading 1234 --tie-up 12/33", bad_tie_up),
+      ("--threading 1234 --tie-up=", bad_tie_up),
+      ("--threading 12345", "--threading has a shaft above --shafts"),
+      ("--threading 1234 --tie-up 12/35", "--tie-up has a shaft above --shafts"),
+      ("--threading 1234 --tie-up 1/2/3/4/12/13/14", "--tie-up has more treadles than --treadles"),
+      ("--tie-up 12/34", "--tie-up needs --threading"),
+      ("--threading 124 --tie-up 12/34", "--tie-up lifts a shaft that --threading leaves empty"),
+      ("--threading 123 --tie-up 12/34", "--tie-up lifts a shaft that --threading leaves empty"),
+    ] {
+      expect_refusal("{command} -r 4x4 -s 4 -t 6 -f 2 {setup}", 2, "{message} (see --help)")
     }
   })
 }

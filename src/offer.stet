@@ -58,3 +58,12 @@ pub fn Offer.count(self) -> Size {
 
   if @loom is none { @catalog.count() } else { @all().size }
 }
+
+// How to weave a grid that's offered.
+pub fn Offer.draft(self, grid: Grid) -> Draft {
+  proved require if @loom is some(loom) { fits(grid, loom.setup, loom.limits) }
+
+  claim result == if @loom is some(loom) { loom.draft(grid) } else { Draft(grid) }
+
+  if @loom is some(loom) { loom.draft(grid) } else { Draft(grid) }
+}

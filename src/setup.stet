@@ -12,7 +12,7 @@ pub data Threading { shafts: List<Shaft> } where 1 <= shafts.size <= max_threadi
 pub data TieUp { treadles: List<List<Shaft>> } where 1 <= treadles.size <= max_treadles
 
 pub data Setup { threading: Threading, tie_up: TieUp? }
-  where tie_up is not some(given) or given.lifts_only(shaft => threading.shafts.has(shaft))
+  where tie_up is not some(given) or given.suits(threading)
 
 // The number of the highest shaft that has an end on it, counted from 1.
 pub fn Threading.highest_shaft(self) -> Size {
@@ -23,6 +23,11 @@ pub fn Threading.highest_shaft(self) -> Size {
 
 pub fn TieUp.lifts_only(self, is_allowed: pure fn(Shaft) -> Bool) -> Bool {
   @treadles.all(shafts => shafts.all(shaft => is_allowed(shaft)))
+}
+
+// No treadle lifts an empty shaft.
+pub fn TieUp.suits(self, threading: Threading) -> Bool {
+  @lifts_only(shaft => threading.shafts.has(shaft))
 }
 
 // Shafts are written as digits, counted from 1: "1232".
