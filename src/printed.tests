@@ -77,7 +77,10 @@ pub fn chart(shaft_lines: [Str], pick_lines: [Str]) -> Chart {
   width = 2 * cloth[0].size
   treadle_marks = pick_lines.map(line => line.split_text("  ").list()[1].split(' ').list())
   treadles = treadle_marks[0].size
-  expect (shaft_lines + pick_lines).all(line => line.char_count() == width + 1 + 2 * treadles)
+  for line in shaft_lines + pick_lines {
+    overhang = if line.ends_with(" 10") { 1 } else { 0 }
+    expect line.char_count() == width + 1 + 2 * treadles + overhang
+  }
 
   shafts = shaft_lines.reversed()
   numbers = List.filled_by(shafts.size, at => at + 1)
