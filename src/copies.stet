@@ -150,15 +150,47 @@ pub fn all_copies(grid: Grid) -> List<Grid> {
     if is_copy(grid, other) and other.repeat == grid.repeat { result.has(other) }
   }
 
-  Turn.all
-    .filter(turn => turned_repeat(grid.repeat, turn) == grid.repeat)
-    .flat_map(turn => all_shifts(turned(grid, turn)))
+  var found = List<Grid>()
+  for at, turn in Turn.all {
+    invariant every other in found { is_copy(grid, other) and other.repeat == grid.repeat }
+    invariant every tried in Turn.all[..at] { has_copies_with(found, grid, tried) }
+
+    if turned_repeat(grid.repeat, turn) == grid.repeat { found.append(all_shifts(grid, turn)) }
+  }
+
+  found
 }
 
-fn all_shifts(cloth: Grid) -> List<Grid> {
+fn all_shifts(grid: Grid, turn: Turn) -> List<Grid> {
+  require turned_repeat(grid.repeat, turn) == grid.repeat
+
+  claim result.size <= 25
+  claim every other in result { is_copy(grid, other) and other.repeat == grid.repeat }
+  claim has_copies_with(result, grid, turn)
+
+  cloth = turned(grid, turn)
   var shifts = List<Grid>()
   for across in 0..cloth.repeat.ends {
-    for down in 0..cloth.repeat.picks { shifts.push(cloth.shifted(across, down)) }
+    invariant shifts.size <= 5 * across
+    invariant every other in shifts { is_copy(grid, other) and other.repeat == grid.repeat }
+    invariant every x in 0..across, y in 0..cloth.repeat.picks { shifts.has(cloth.shifted(x, y)) }
+
+    for down in 0..cloth.repeat.picks {
+      invariant shifts.size <= 5 * across + down
+      invariant every other in shifts { is_copy(grid, other) and other.repeat == grid.repeat }
+      invariant every x in 0..across, y in 0..cloth.repeat.picks { shifts.has(cloth.shifted(x, y)) }
+      invariant every y in 0..down { shifts.has(cloth.shifted(across, y)) }
+
+      proof turn_and_shift(grid, Move { turn, across, down }, cloth, cloth.shifted(across, down))
+      shifts.push(cloth.shifted(across, down))
+    }
+  }
+
+  prove every move: Move, other: Grid {
+    if move.turn == turn and moves_to(grid, move, other) { shifts.has(other) }
+  } by {
+    turn_and_shift(grid, move, cloth, cloth.shifted(move.across, move.down))
+    move_has_one_result(grid, move, other, cloth.shifted(move.across, move.down))
   }
 
   shifts

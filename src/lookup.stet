@@ -35,7 +35,9 @@ pub fn weave(catalog: Catalog, wanted: Int) -> Grid {
 // The copy of a numbered weave that's shown, if the weave fits the set-up.
 pub fn offered(offer: Offer, wanted: Int) -> Grid {
   claim succeeds == (offer.weave(wanted) is not none)
-  claim if succeeds { offer.weave(wanted) == result }
+  claim if succeeds {
+    offer.weave(wanted) == result and offer.catalog.limits.allows(result)
+  }
 
   usual = weave(offer.catalog, wanted)
   loom = offer.loom else return usual

@@ -1,9 +1,13 @@
 // What a loom can weave as it's already set up, and how to treadle it.
 import ./copies { all_copies, is_copy }
-import ./draft { Draft, rows, treadles_needed }
-import ./grid { Grid, Side, low_bits }
+import ./draft { Draft, columns, rows, shafts_needed, treadles_needed }
+import ./floats
+import ./grid { Grid, Place, Side, low_bits, max_side }
+import ./likeness
 import ./limits { Limits }
 import ./setup { Setup, Shaft, Threading }
+
+part proofs/loom
 
 // The draft has this threading, and this tie-up if there is one.
 pub spec fn keeps(draft: Draft, setup: Setup) -> Bool {
@@ -11,9 +15,19 @@ pub spec fn keeps(draft: Draft, setup: Setup) -> Bool {
     and draft.shafts == setup.threading.highest_shaft()
     and if setup.tie_up is some(given) {
       draft.treadles() == given.treadles.size and every treadle, lifts in draft.tie_up {
-        every shaft, is_lifted in lifts { is_lifted == given.treadles[treadle].has(shaft) }
+        every shaft, is_lifted in lifts {
+          is_lifted == any tied in given.treadles[treadle] { tied == shaft }
+        }
       }
     }
+}
+
+spec fn spares_empty_shafts(lifts: [Bool], threading: Threading) -> Bool {
+  every shaft, is_lifted in lifts {
+    if is_lifted {
+      any threaded in threading.shafts { threaded == shaft }
+    }
+  }
 }
 
 // There's some way to weave the grid as it stands, without changing the set-up.
@@ -37,6 +51,10 @@ pub spec fn is_within(setup: Setup, limits: Limits) -> Bool {
 // There are at most 32 possible rows, and a count tries millions of grids, so each row is judged
 // just once.
 pub type Loom { pub readonly setup: Setup, pub readonly limits: Limits, can_weave_row: List<Bool> }
+  claim is_within(@setup, @limits) and @can_weave_row.size == 1 << @limits.repeat.ends
+  claim every row, can_weave in @can_weave_row {
+    can_weave == has_treadle_for(@setup, u32(row), @limits.repeat.ends)
+  }
 
 pub fn Loom.new(setup: Setup, limits: Limits) -> Loom {
   proved require is_within(setup, limits)
@@ -52,6 +70,9 @@ fn is_up(row: u32, ends: Side, end: Size) -> Bool { (row >> (end % ends)) & 1 ==
 
 // Each shaft has to do what its first end does. An empty shaft stays down.
 fn lifts_for(threading: Threading, row: u32, ends: Side) -> List<Bool> {
+  claim never panics
+  claim terminates
+
   List.filled_by(
     threading.highest_shaft(),
     shaft => threading.shafts.find(shaft) is some(end) and is_up(row, ends, end),
@@ -59,16 +80,27 @@ fn lifts_for(threading: Threading, row: u32, ends: Side) -> List<Bool> {
 }
 
 fn tied_lifts(threading: Threading, treadles: [List<Shaft>]) -> List<List<Bool>> {
+  claim never panics
+  claim terminates
+
   treadles.map(tied => List.filled_by(threading.highest_shaft(), shaft => tied.has(shaft)))
 }
 
 fn is_weavable(setup: Setup, row: u32, ends: Side) -> Bool {
+  claim result == has_treadle_for(setup, row, ends)
+
   shafts = setup.threading.shafts
   lifts = lifts_for(setup.threading, row, ends)
 
   // After this many ends, the threading and the repeat start together again.
   for end in 0..shafts.size * ends {
+    invariant every done in 0..end { lifts[shafts[done % shafts.size]] == is_up(row, ends, done) }
+
     if lifts[shafts[end % shafts.size]] != is_up(row, ends, end) { return false }
+  }
+
+  prove every end: Size { lifts[shafts[end % shafts.size]] == is_up(row, ends, end) } by {
+    warp_repeats(end, shafts.size, ends)
   }
 
   setup.tie_up is not some(given) or tied_lifts(setup.threading, given.treadles).has(lifts)
@@ -77,6 +109,7 @@ fn is_weavable(setup: Setup, row: u32, ends: Side) -> Bool {
 pub fn Loom.can_weave(self, grid: Grid) -> Bool {
   claim result == fits(grid, @setup, @limits)
 
+  proof fits_row_by_row(grid, @setup, @limits)
   if grid.repeat != @limits.repeat { return false }
   for pick in 0..grid.repeat.picks {
     if not @can_weave_row[grid.row(pick)] { return false }
@@ -89,6 +122,8 @@ pub fn Loom.can_weave(self, grid: Grid) -> Bool {
 pub fn Loom.fitting_copy(self, weave: Grid) -> Grid? {
   proved require weave.repeat == @limits.repeat
 
+  claim never panics
+  claim terminates
   claim (result is not none) == has_fitting_copy(weave, @setup, @limits)
   claim if result is some(grid) { is_copy(weave, grid) and fits(grid, @setup, @limits) }
   claim if fits(weave, @setup, @limits) {
@@ -101,6 +136,7 @@ pub fn Loom.fitting_copy(self, weave: Grid) -> Grid? {
     }
   }
 
+  proof copies.is_own_copy(weave)
   if @can_weave(weave) { return weave }
   all_copies(weave).filter(grid => @can_weave(grid)).min_by(grid => "{grid}")
 }
@@ -112,18 +148,26 @@ pub fn Loom.draft(self, grid: Grid) -> Draft {
   claim result.shafts <= @limits.shafts and result.treadles() <= @limits.treadles
   claim if @setup.tie_up is none { result.treadles() == treadles_needed(grid) }
 
-  // No treadle lifts an empty shaft.
-  claim every lifts in result.tie_up {
-    every shaft, is_lifted in lifts {
-      if is_lifted { result.threading.has(shaft) }
-    }
-  }
+  claim every lifts in result.tie_up { spares_empty_shafts(lifts, @setup.threading) }
 
-  threading = @setup.threading
-  tie_up = if @setup.tie_up is some(given) {
+  proof fits_row_by_row(grid, @setup, @limits)
+  draft_on(@setup, grid)
+}
+
+fn draft_on(setup: Setup, grid: Grid) -> Draft {
+  proved require has_treadles_for(setup, grid)
+
+  claim never panics
+  claim terminates
+  claim keeps(result, setup) and result.weaves(grid)
+  claim if setup.tie_up is none { result.treadles() == treadles_needed(grid) }
+  claim every lifts in result.tie_up { spares_empty_shafts(lifts, setup.threading) }
+
+  threading = setup.threading
+  tie_up = if setup.tie_up is some(given) {
     tied_lifts(threading, given.treadles)
   } else {
-    Set.of(rows(grid)).keys().map(row => lifts_for(threading, row, grid.repeat.ends))
+    distinct(rows(grid)).map(row => lifts_for(threading, row, grid.repeat.ends))
   }
 
   treadling: List<Size> = rows(grid).map(row => {
@@ -137,4 +181,15 @@ pub fn Loom.draft(self, grid: Grid) -> Draft {
     tie_up,
     treadling,
   }
+}
+
+// Each kind of thread once, in the order that they first appear.
+fn distinct(threads: [u32]) -> List<u32> {
+  proved require threads.size <= max_side
+
+  claim never panics
+  claim terminates
+  claim result.size <= threads.size
+
+  Set.of(threads).keys()
 }

@@ -5,7 +5,8 @@ import ./copies { is_copy }
 import ./draft { Draft }
 import ./grid { Grid }
 import ./limits { Limits }
-import ./loom { Loom, fits, has_fitting_copy, is_within }
+import ./loom { Loom, fits, fitting_copy_is_allowed, has_fitting_copy, is_within, keeps }
+import ./plan { is_small }
 import ./setup { Setup }
 
 pub type Offer { pub readonly catalog: Catalog, pub readonly loom: Loom? }
@@ -25,18 +26,32 @@ pub fn Offer.new(limits: Limits, setup: Setup?) -> Offer {
 
 // The weave with this number, as the copy that's shown. Returns none if it isn't offered.
 pub fn Offer.weave(self, number: Int) -> Grid? {
+  claim never panics
+  claim terminates
   claim if @catalog.weave(number) is some(usual) and @loom is some(loom) {
     result == loom.fitting_copy(usual)
+      and (result is not none) == has_fitting_copy(usual, loom.setup, @catalog.limits)
   } else {
     result == @catalog.weave(number)
   }
 
+  // With or without a set-up, the number stands for the same weave, which meets every limit.
+  claim if result is some(grid) {
+    @catalog.weave(number) is some(usual) and is_copy(usual, grid) and @catalog.limits.allows(grid)
+  }
+
   usual = try @catalog.weave(number)
-  if @loom is some(loom) { loom.fitting_copy(usual) } else { usual }
+  proof copies.is_own_copy(usual)
+  loom = @loom else return usual
+  grid = try loom.fitting_copy(usual)
+  proof fitting_copy_is_allowed(loom, usual, grid)
+  grid
 }
 
 // Every weave that's offered, once each and in the order of their numbers.
 pub fn Offer.all(self) -> List<Numbered> {
+  claim never panics
+  claim terminates
   claim every each in result { @weave(each.number) == each.grid }
   claim every number: Int {
     if @weave(number) is some(grid) { result.has(Numbered { number, grid }) }
@@ -47,6 +62,12 @@ pub fn Offer.all(self) -> List<Numbered> {
 
   var offered = List<Numbered>()
   for number in 1..@catalog.count() + 1 {
+    invariant offered.size < number and if @loom is none { offered.size == number - 1 }
+    invariant every each in offered { each.number < number and @weave(each.number) == each.grid }
+    invariant every done in 1..number {
+      if @weave(done) is some(grid) { offered.has(Numbered { number: done, grid }) }
+    }
+
     if @weave(number) is some(grid) { offered.push(Numbered { number, grid }) }
   }
 
@@ -63,7 +84,16 @@ pub fn Offer.count(self) -> Size {
 pub fn Offer.draft(self, grid: Grid) -> Draft {
   proved require if @loom is some(loom) { fits(grid, loom.setup, loom.limits) }
 
-  claim result == if @loom is some(loom) { loom.draft(grid) } else { Draft(grid) }
+  claim result.weaves(grid) and is_small(result)
+  claim if @loom is some(loom) {
+    result == loom.draft(grid) and keeps(result, loom.setup)
+  } else {
+    result == Draft(grid)
+  }
+
+  claim if @catalog.limits.allows(grid) {
+    result.shafts <= @catalog.limits.shafts and result.treadles() <= @catalog.limits.treadles
+  }
 
   if @loom is some(loom) { loom.draft(grid) } else { Draft(grid) }
 }

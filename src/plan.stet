@@ -98,8 +98,32 @@ pub fn plan_lines(draft: Draft) -> List<Text> {
   for treadle, lifts in draft.tie_up { lines.push(tie_line(treadle, lifts)) }
 
   // Cloth grows away from the weaver, so starting at the top would weave a mirror image.
-  lines.push("Treadling, bottom to top: {counted_from_one(draft.treadling.reversed())}")
+  lines.push(treadling_line(draft.treadling.reversed()))
   lines
+}
+
+fn treadling_line(treadles: [Size]) -> Text {
+  proved require treadles.size > 0, every treadle in treadles { treadle < max_treadles }
+
+  claim lists_treadles(result, treadles)
+
+  words = counted_from_one(treadles)
+  proof words_read_back(treadles.map(treadle => "{treadle + 1}"))
+  prove treadles_in("Treadling, bottom to top: {words}") == words.bytes.parts(' ')
+  "Treadling, bottom to top: {words}"
+}
+
+proof fn words_read_back(words: [[u8]]) {
+  require words.size > 0, every word in words { not word.has(' ') }
+
+  claim words.join(" ").parts(' ') == words
+
+  if words.size > 1 {
+    words_read_back(words[..words.size - 1])
+    parts_join(words[..words.size - 1].join(" "), ' ', words[words.size - 1])
+  } else {
+    parts_one(words[0], ' ')
+  }
 }
 
 spec fn is_tie(line: [u8], treadle: Int, lifts: [Bool]) -> Bool {

@@ -9,6 +9,14 @@ spec fn is_lowest_with(grid: Grid, turn: Turn) -> Bool {
   }
 }
 
+spec fn has_copies_with(found: [Grid], grid: Grid, turn: Turn) -> Bool {
+  every move: Move, other: Grid {
+    if move.turn == turn and moves_to(grid, move, other) and other.repeat == grid.repeat {
+      found.has(other)
+    }
+  }
+}
+
 proof fn turn_and_shift(grid: Grid, move: Move, cloth: Grid, other: Grid) {
   require moves_to(grid, Move { turn: move.turn, across: 0, down: 0 }, cloth)
   require move.across < cloth.repeat.ends, move.down < cloth.repeat.picks
