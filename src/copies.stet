@@ -1,6 +1,6 @@
 // Two grids are copies if one cloth can be shifted and turned to look like the other. The copy with
 // the lowest cells stands for them all.
-import ./grid { Grid, Place, Repeat, Side, further, same_cells_are_equal }
+import ./grid { Grid, Place, Repeat, Side, further, max_side, same_cells_are_equal }
 
 part proofs/copies
 
@@ -152,7 +152,6 @@ pub fn all_copies(grid: Grid) -> List<Grid> {
 
   var found = List<Grid>()
   for at, turn in Turn.all {
-    invariant every other in found { is_copy(grid, other) and other.repeat == grid.repeat }
     invariant every tried in Turn.all[..at] { has_copies_with(found, grid, tried) }
 
     if turned_repeat(grid.repeat, turn) == grid.repeat { found.append(all_shifts(grid, turn)) }
@@ -164,19 +163,16 @@ pub fn all_copies(grid: Grid) -> List<Grid> {
 fn all_shifts(grid: Grid, turn: Turn) -> List<Grid> {
   require turned_repeat(grid.repeat, turn) == grid.repeat
 
-  claim result.size <= 25
+  claim result.size <= max_side * max_side
   claim every other in result { is_copy(grid, other) and other.repeat == grid.repeat }
   claim has_copies_with(result, grid, turn)
 
   cloth = turned(grid, turn)
   var shifts = List<Grid>()
   for across in 0..cloth.repeat.ends {
-    invariant shifts.size <= 5 * across
-    invariant every other in shifts { is_copy(grid, other) and other.repeat == grid.repeat }
-    invariant every x in 0..across, y in 0..cloth.repeat.picks { shifts.has(cloth.shifted(x, y)) }
+    invariant shifts.size <= max_side * across
 
     for down in 0..cloth.repeat.picks {
-      invariant shifts.size <= 5 * across + down
       invariant every other in shifts { is_copy(grid, other) and other.repeat == grid.repeat }
       invariant every x in 0..across, y in 0..cloth.repeat.picks { shifts.has(cloth.shifted(x, y)) }
       invariant every y in 0..down { shifts.has(cloth.shifted(across, y)) }

@@ -1,11 +1,10 @@
 // What a loom can weave as it's already set up, and how to treadle it.
 import ./copies { all_copies, is_copy }
 import ./draft { Draft, columns, rows, shafts_needed, treadles_needed }
-import ./floats
 import ./grid { Grid, Place, Side, low_bits, max_side }
 import ./likeness
 import ./limits { Limits }
-import ./setup { Setup, Shaft, Threading }
+import ./setup { Setup, Shaft, Threading, max_threading }
 
 part proofs/loom
 
@@ -94,8 +93,6 @@ fn is_weavable(setup: Setup, row: u32, ends: Side) -> Bool {
 
   // After this many ends, the threading and the repeat start together again.
   for end in 0..shafts.size * ends {
-    invariant every done in 0..end { lifts[shafts[done % shafts.size]] == is_up(row, ends, done) }
-
     if lifts[shafts[end % shafts.size]] != is_up(row, ends, end) { return false }
   }
 

@@ -62,11 +62,7 @@ pub fn Offer.all(self) -> List<Numbered> {
 
   var offered = List<Numbered>()
   for number in 1..@catalog.count() + 1 {
-    invariant offered.size < number and if @loom is none { offered.size == number - 1 }
     invariant every each in offered { each.number < number and @weave(each.number) == each.grid }
-    invariant every done in 1..number {
-      if @weave(done) is some(grid) { offered.has(Numbered { number: done, grid }) }
-    }
 
     if @weave(number) is some(grid) { offered.push(Numbered { number, grid }) }
   }

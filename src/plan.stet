@@ -118,12 +118,7 @@ proof fn words_read_back(words: [[u8]]) {
 
   claim words.join(" ").parts(' ') == words
 
-  if words.size > 1 {
-    words_read_back(words[..words.size - 1])
-    parts_join(words[..words.size - 1].join(" "), ' ', words[words.size - 1])
-  } else {
-    parts_one(words[0], ' ')
-  }
+  if words.size > 1 { words_read_back(words[..words.size - 1]) }
 }
 
 spec fn is_tie(line: [u8], treadle: Int, lifts: [Bool]) -> Bool {

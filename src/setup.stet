@@ -1,7 +1,7 @@
 // How the weaver's loom is already threaded and tied. Shafts are counted from 0 here.
 import ./draft { max_shafts, max_treadles }
 
-const max_threading = 24
+pub const max_threading = 24
 
 pub type Shaft = Int where 0 <= it < max_shafts
 

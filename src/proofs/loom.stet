@@ -21,15 +21,11 @@ spec fn has_treadles_for(setup: Setup, grid: Grid) -> Bool {
 
 // Every end of the warp is like one of the first `threaded * ends`.
 proof fn warp_repeats(end: Size, threaded: Int, ends: Side) {
-  require 1 <= threaded <= 24
+  require 1 <= threaded <= max_threading
 
   spec first = end % (threaded * ends)
   claim 0 <= first < threaded * ends
   claim first % threaded == end % threaded and first % ends == end % ends
-
-  whole = end / (threaded * ends)
-  division_is_unique(end, threaded, whole * ends + first / threaded, first % threaded)
-  division_is_unique(end, ends, whole * threaded + first / ends, first % ends)
 }
 
 // Whatever lifts make a row, `lifts_for` makes it too, and differs only in its empty shafts.
@@ -39,13 +35,6 @@ proof fn lifts_are_forced(lifts: [Bool], threading: Threading, row: u32, ends: S
   spec found = lifts_for(threading, row, ends)
   claim makes_row(found, threading, row, ends)
   claim if spares_empty_shafts(lifts, threading) { found == lifts }
-
-  prove every shaft in threading.shafts { found[shaft] == lifts[shaft] } by {
-    if threading.shafts.find(shaft) is some(end) {
-      prove end % threading.shafts.size == end
-      prove lifts[threading.shafts[end % threading.shafts.size]] == is_up(row, ends, end)
-    }
-  }
 }
 
 proof fn draft_has_each_row(draft: Draft, setup: Setup, grid: Grid, pick: Place) {
@@ -72,8 +61,6 @@ proof fn one_treadle_makes_one_row(draft: Draft, grid: Grid, a: Place, b: Place)
       grid.is_warp_up(end, a) == grid.is_warp_up(end, b)
     } by {
       prove end % grid.repeat.ends == end
-      prove draft.tie_up[draft.treadling[a]][draft.threading[end % draft.threading.size]]
-        == grid.is_warp_up(end % grid.repeat.ends, a)
     }
 
     same_threads(grid.row(a), grid.row(b), grid.repeat.ends)
@@ -109,10 +96,7 @@ proof fn one_shaft_makes_one_column(draft: Draft, grid: Grid, a: Place, b: Place
 
   claim grid.column(a) == grid.column(b)
 
-  prove a % grid.repeat.ends == a and b % grid.repeat.ends == b
   prove every pick in 0..grid.repeat.picks { grid.is_warp_up(a, pick) == grid.is_warp_up(b, pick) }
-
-  same_threads(grid.column(a), grid.column(b), grid.repeat.picks)
 }
 
 proof fn each_column_needs_a_shaft(draft: Draft, grid: Grid) {
@@ -183,8 +167,6 @@ pub proof fn fitting_copy_is_allowed(loom: Loom, weave: Grid, grid: Grid) {
 
   likeness.copy_holds_together(weave, grid)
   likeness.copy_has_no_longer_float(weave, grid)
-  floats.longest_stretch_to_check(weave, loom.limits.float + 1)
-  floats.longest_stretch_to_check(grid, loom.limits.float + 1)
   prove every draft: Draft {
     if draft.weaves(grid) {
       shafts_needed(grid) <= draft.shafts and treadles_needed(grid) <= draft.treadles()
