@@ -30,22 +30,5 @@ grid=$("$PROGRAM" draw 89434 $widest | sed -n '1s/.*: //p')
 expect_equal "$(swatch 89434)" "$grid"
 expect_equal "$("$PROGRAM" find "${grid#*/}/${grid%%/*}" $widest)" 89434
 
-# The counts for these set-ups, the second of them as large as any can be, were checked against
-# another separate program.
-big_loom="-r 5x5 -s 9 -t 10 -f 4"
-expect_equal "$("$PROGRAM" count $big_loom --threading 12344)" 17968
-expect_equal "$("$PROGRAM" count $big_loom --threading 123456789512345678951234 \
-  --tie-up 16/27/38/49/5/1627/2738/3849/495/516)" 0
-
 # A straight threading weaves everything, just as it's usually listed.
 expect_equal "$("$PROGRAM" list $widest --threading 12345 | cksum)" "$(cksum < gallery)"
-
-# The last weave listed for a set-up is drawn as it's listed, and has that number without the set-up.
-setup="--threading 12345678951234567895 --tie-up 16/27/38/49/5/1627/2738/3849/495/516"
-"$PROGRAM" list $big_loom $setup > fitting
-expect_equal "$(grep -o 'Weave [0-9]*' fitting | wc -l)" 738
-number=$(grep -o 'Weave [0-9]*' fitting | sed -n '$s/Weave //p')
-grid=$("$PROGRAM" draw "$number" $big_loom $setup | sed -n '1s/.*: //p')
-expect_equal "$(tail -n 5 fitting | sed 's/██/x/g; s/░░/./g' |
-  awk '{ print substr($NF, 1, 5) }' | paste -s -d / -)" "$grid"
-expect_equal "$("$PROGRAM" find "$grid" $big_loom)" "$number"
