@@ -47,4 +47,5 @@ With a set-up:
   none lifts an empty shaft.
 - With a tie-up, the chart and the words show all of my treadles in my order, even unused ones, each
   with its shafts in rising order. Of two treadles tied alike, the treadling uses the first.
+- In the chart, treadle 10's mark starts in its own column, and sticks out one place to the right.
 - The heading's second line gives my highest shaft, and the number of treadles in the plan.

@@ -59,29 +59,97 @@ is. A number belongs to the limits that it was given under, so to keep a weave, 
 `find` gives its number under other limits, or says why it has none. The grid has to fill the
 repeat, so with `-r 4x4`, plain weave is typed as `x.x./.x.x/x.x./.x.x`, and `x./.x` is refused.
 
-The exit code is 1 if there's no such weave, and 2 for a mistake in the command line. It's 101 if
-the output can't be written, and 141 if its pipe is closed early.
+The exit code is 1 if there's no such weave or it doesn't fit your set-up, and 2 for a mistake in
+the command line. It's 101 if the output can't be written, and 141 if its pipe is closed early.
+
+## Weaving on the loom as it's set up
+
+To see only what you can weave without rethreading, give any command your threading. To avoid
+retying too, add your tie-up.
+
+| Option | Meaning |
+|-|-|
+| `--threading 123432` | each end's shaft, left to right: 1 to 24 digits, each from 1 to 9 |
+| `--tie-up 12/23/34/41` | the shafts that each treadle lifts, treadle 1 first: 1 to 10 treadles |
+
+The threading repeats across the whole warp, whether or not its length matches the repeat, and it
+may leave a shaft empty. **Only cloth with the given repeat is counted, however long the threading
+is.** So `123432` can make patterns six ends wide, but with `-r 4x4` none of those is offered.
+
+Weaves keep the numbers that the four limits give them, so a list can have gaps. A weave may be
+shown shifted or turned, if that's how it fits.
+
+    loom="-r 4x4 -s 4 -t 6 -f 2 --threading 1234 --tie-up 12/23/34/41/123"
+    tmp/weaves count $loom     # prints 4
+    tmp/weaves list $loom      # swatches of weaves 1, 3, 4 and 6
+    tmp/weaves draw 7 $loom    # weave 7 can't be woven without retying
+    tmp/weaves draw 3 $loom    # prints this:
+
+```
+Weave 3 of 7: ..xx/.xx./x..x/xx..
+4 shafts, 5 treadles, longest float 2
+
+. . . 4 . . . 4 . . . 4   . . o o .
+. . 3 . . . 3 . . . 3 .   . o o . o
+. 2 . . . 2 . . . 2 . .   o o . . o
+1 . . . 1 . . . 1 . . .   o . . o o
+
+░░░░████░░░░████░░░░████  . . 3 . .
+░░████░░░░████░░░░████░░  . 2 . . .
+██░░░░████░░░░████░░░░██  . . . 4 .
+████░░░░████░░░░████░░░░  1 . . . .
+░░░░████░░░░████░░░░████  . . 3 . .
+░░████░░░░████░░░░████░░  . 2 . . .
+██░░░░████░░░░████░░░░██  . . . 4 .
+████░░░░████░░░░████░░░░  1 . . . .
+░░░░████░░░░████░░░░████  . . 3 . .
+░░████░░░░████░░░░████░░  . 2 . . .
+██░░░░████░░░░████░░░░██  . . . 4 .
+████░░░░████░░░░████░░░░  1 . . . .
+
+██ warp on top   ░░ weft on top   o shaft lifted
+
+Threading, left to right: 1 2 3 4
+Treadle 1 lifts: 1 2
+Treadle 2 lifts: 2 3
+Treadle 3 lifts: 3 4
+Treadle 4 lifts: 1 4
+Treadle 5 lifts: 1 2 3
+Treadling, bottom to top: 1 4 2 3
+```
+
+`draw` and `find` say "without retying" if your threading could weave it with another tie-up, and
+otherwise "without rethreading".
 
 ## What's proved
 
-For every repeat up to 5x5, and all limits:
+For every repeat up to 5x5, all limits and any set-up:
 
-- **The cloth is sound.** In a numbered weave, no set of threads can lift free of the rest. That
-  holds for a piece of any size, from one repeat up.
+- **The cloth is sound.** In a weave that's offered, no set of threads can lift free of the rest.
+  That holds for a piece of any size, from one repeat up.
 - **Its floats are short.** No thread passes unbound for longer than the limit, even across the
   edges of the repeat.
 - **Your loom can weave it.** It needs no more shafts or treadles than the loom has.
 - **The plan is right.** Following the threading, tie-up and treadling that `draw` prints in words
-  gives exactly the grid in the heading, and calls for no shaft that the grid doesn't need. The
-  heading's shafts, treadles and longest float are that grid's own. The first two repeats each way
-  of the drawn cloth show it, and the legend says rightly which cell is warp and which is weft.
+  gives exactly the grid in the heading, across a warp of any width. The heading gives the plan's
+  shafts and treadles, which with no set-up are just those that the grid needs, and the grid's
+  longest float. The first two repeats each way of the drawn cloth show the grid, as does the whole
+  width of a longer threading, and the legend says rightly which cell is warp and which is weft.
+- **Your set-up is kept.** The plan in words has exactly your threading, and your treadles in your
+  order if you gave a tie-up. No treadle lifts an empty shaft.
+- **What fits is offered, and nothing else.** With a set-up, a numbered weave is counted, listed,
+  drawn and found exactly when some copy with the repeat's ends and picks can be woven across a warp
+  of any width, on your threading and within your treadles, and with your tie-up if you gave one.
+  The copy shown is the usual one if that fits, and otherwise the fitting one that sorts first.
+- **A set-up changes no number.** With one, a number stands for a copy of the weave that it stands
+  for without one, and the total in the heading is the same.
 - **Copies get one number.** `find` gives two grids the same number, or refuses both, if one is the
   other shifted, turned round or turned over. That includes an oblong grid typed on its side. No
   other grids share a number.
-- **Nothing is left out or counted twice.** `find` gives a number exactly when some copy of the grid
-  is sound and within the limits, and the weave with that number is a copy of the grid. That copy
-  has to have exactly the ends and picks of the repeat. The numbers run from 1 to what `count`
-  prints, and no two are copies of one weave.
+- **Nothing is left out or counted twice.** With no set-up, `find` gives a number exactly when some
+  copy of the grid is sound and within the limits, and the weave with that number is a copy of the
+  grid. That copy has to have exactly the ends and picks of the repeat. The numbers run from 1 to
+  what `count` then prints, and no two are copies of one weave.
 - **The commands agree.** `find` gives a drawn weave the number that it was drawn under, and each
   swatch that `list` makes is labeled with its weave's number and shows that weave.
 - **There's always an answer.** No command line crashes the program, unless memory runs out or the
@@ -89,25 +157,30 @@ For every repeat up to 5x5, and all limits:
   An answer is printed with exit code 0, and a refusal is reported with exit code 1.
 
 Apart from the one about crashes, the proofs start from the options as they were parsed, and stop at
-the text that's handed over to be printed. They include reading a grid's `x` and `.`, if the grid is
-accepted.
+the text that's handed over to be printed. They include reading a grid's `x` and `.`, and the digits
+of a threading or a tie-up, if the value is accepted.
 
 ## What's only tested
 
-- Reading the command line: which option is which limit, the size of the repeat, which grids are
-  accepted as well written, the help, and the messages for mistakes.
-- The chart's threading, tie-up and treadling marks, and the cloth past its first two repeats. The
+- Reading the command line: which option is which limit, the size of the repeat, which grids,
+  threadings and tie-ups are accepted, the help, and the messages for mistakes.
+- The chart's threading, tie-up and treadling marks, its width, and the rest of the drawn cloth. The
   tests weave from the chart, and compare it with the plan in words, for every weave of six repeats
-  up to 4x4, 5x3 and 3x5, and for samples of the rest.
+  up to 4x4, 5x3 and 3x5, for samples of the rest, and for every weave that fits five set-ups.
+- The order of a treadle's shafts, how new treadles are numbered, and that the first of two treadles
+  tied alike is used.
 - Laying the swatches out in rows, with each there once and in order.
 - The reason that a refusal gives. It's proved that `find` refuses just the grids that it should,
   but which reason it prints, and the threads and numbers in it, are only compared with a slow
-  model. That's done for every grid of some repeats up to 4x3 and 5x2, typed both ways round.
-- Speed and memory aren't proved. test/run.sh runs the built program on the largest repeat.
+  model. That's done for every grid of some repeats up to 4x3 and 5x2, typed both ways round. The
+  message's "retying" or "rethreading" is compared with the model on those five set-ups.
+- Speed and memory aren't proved. The scripts in test/ run the built program on the largest repeat.
 
 The counts for smaller repeats are also compared with the model, which shares no code with the
-program. The four counts in test/run.sh were checked against a separate program.
+program. The counts in those scripts were checked against separate programs.
 
 ## What's checked at run time
 
-A repeat is at most 5x5, and each limit is at least 1. Anything else is refused with exit code 2.
+A repeat is at most 5x5, and each limit is at least 1. A set-up has no shaft above `--shafts`, and
+no more treadles than `--treadles`. A tie-up needs a threading, and each of its treadles lifts one
+or more different shafts, none of them empty. Anything else is refused with exit code 2.
