@@ -1,7 +1,10 @@
 # Notes
 
 ## Open questions
-None.
+- May `--hem` add a treadle to a tie-up that I gave, if the loom has one to spare? The hem's ticket
+  says to add any treadle that's missing, but rule 7 says that a plan never changes my tie-up, and
+  tying another treadle does. So for now the hem is refused: it can't be woven "without retying".
+  To get it, add its treadles to `--tie-up`.
 
 ## Rules that must always hold
 1. No weave that I'm offered falls apart: no set of threads can lift free of the rest.
@@ -16,6 +19,9 @@ None.
 7. A plan never changes the threading or the tie-up that I gave.
 8. Every numbered weave that fits my set-up is offered, and no other.
 9. A weave has the same number with or without my set-up.
+10. The two hem treadles make plain weave across the whole warp, on the threading that's printed.
+11. Asking for a hem never changes the weave's number, the copy that's drawn, its threading or its
+    own treadling.
 
 ## Other rules
 - A turn is any turn of real cloth: a half turn, a quarter turn (warp becomes weft), or over to its
@@ -49,3 +55,16 @@ With a set-up:
   with its shafts in rising order. Of two treadles tied alike, the treadling uses the first.
 - In the chart, treadle 10's mark starts in its own column, and sticks out one place to the right.
 - The heading's second line gives my highest shaft, and the number of treadles in the plan.
+
+With `--hem`, which only `draw` takes:
+- Counting ends from 1 at the left edge, the hem's first pick lifts just the odd ends, and its
+  second just the even ends.
+- A hem pick uses the first treadle of the plan that lifts exactly its shafts. If there's none, one
+  is added after the others, the odd ends' first. It lifts no empty shaft, and is shown and counted
+  like any other.
+- The page's last line gives the odd ends' treadle, and then the even ends'.
+- The hem isn't drawn in the cloth, and its join with the weave doesn't count as a float.
+- `draw` makes its usual refusals first. Then it refuses the hem, for the first of these reasons:
+  a shaft carries both an odd and an even end, as one always does if the threading's length is odd;
+  my tie-up lacks a hem pick (rule 7); or the plan would need more than my treadles (rule 3).
+- No other copy or threading is tried for a hem that's refused, even if one would allow it.
