@@ -11,7 +11,11 @@ pub data Draft {
   threading: List<Size>,     // the shaft of each end, repeated across the warp
   tie_up: List<List<Bool>>,  // for each treadle, whether it lifts each shaft
   treadling: List<Size>,     // the treadle of each pick
+  hem: Hem? = none,
 }
+
+// The treadles of a plain-weave hem, which lift the odd ends and the even ends.
+pub data Hem { odd: Size, even: Size }
 
 pub fn Draft.treadles(self) -> Size { @tie_up.size }
 

@@ -175,3 +175,23 @@ pub fn setup(threading: Str, tie_up: Str) -> Setup {
     tie_up: if tie_up.is_empty() { [] } else { tie_up.split('/').map(shafts => digits(shafts)) },
   }
 }
+
+// A set-up's treadles with those of a hem, and which two they are, counted from 1.
+pub data Hemmed { tie_up: List<List<Int>>, hem: List<Int> }
+
+pub type NoHem = shared_shaft | not_tied | too_few_treadles
+
+// Adds a hem to a plan that has this threading and tie-up. `is_given` says that the tie-up is the
+// weaver's own.
+pub fn Setup.hemmed(self, treadles: Int, is_given: Bool) -> Hemmed {
+  var tie_up = @tie_up.map(shafts => shafts.sorted()), hem = List<Int>()
+  for pick in parsed("x./.x") {
+    shafts = @shafts_to_lift(pick) else fail NoHem.shared_shaft
+    tie_up.push_unique(shafts)
+    hem.push(1 + (tie_up.find(shafts) else panic("it's there by now")))
+  }
+
+  if is_given and tie_up.size > @tie_up.size { fail NoHem.not_tied }
+  if tie_up.size > treadles { fail NoHem.too_few_treadles }
+  Hemmed { tie_up, hem }
+}
