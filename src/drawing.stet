@@ -3,7 +3,7 @@ import ./draft { Draft }
 import ./floats { longest_float }
 import ./grid { Grid, Place, Side }
 import ./offer { Numbered }
-import ./plan { is_plan_for, is_small, plan_lines }
+import ./plan { hem_lines, is_plan_for, is_small, plan_lines }
 
 const warp_cell = "██"
 const weft_cell = "░░"
@@ -17,7 +17,7 @@ pub fn page(number: Int, count: Int, grid: Grid, draft: Draft) -> Text {
     and result.starts_with("Weave {number} of {count}: {grid}\n{needs}, longest float {float}\n")
 
   spec words = plan_lines(draft)
-  claim result.ends_with("\n{words.join("\n")}")
+  claim result.ends_with("\n{(words + hem_lines(draft)).join("\n")}")
   claim is_plan_for(words, grid, draft.threading.size, draft.shafts, draft.treadles())
   claim result.contains(cloth_lines(grid, draft).join("\n"))
 
@@ -35,7 +35,7 @@ pub fn page(number: Int, count: Int, grid: Grid, draft: Draft) -> Text {
     shaft_lines(grid, draft),
     cloth_lines(grid, draft),
     legend,
-    plan_lines(draft),
+    plan_lines(draft) + hem_lines(draft),
   ]
   sections.map(lines => lines.join("\n")).join("\n\n")
 }

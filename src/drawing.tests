@@ -1,5 +1,6 @@
 import ./catalog { Catalog }
 import ./grid { Repeat }
+import ./hem { hemmed }
 import ./limits { Limits }
 import ./model
 import ./printed { Plan }
@@ -70,21 +71,23 @@ test "the heading gives the shafts, the treadles and the longest float, in that 
 }
 
 // Plain weave, on a threading that alternates between shaft 1 and shaft 9.
-fn plain_weave_page(ends: Size, treadles: Size) -> List<Text> {
+fn plain_weave_draft(ends: Size, treadles: Size) -> Draft {
   lifting = List.filled_by(9, shaft => List.filled_by(9, other => other == shaft))
-  draft = Draft {
+  Draft {
     shafts: 9,
     threading: List.filled_by(ends, end => Size(end % 2 * 8)),
     tie_up: List.filled(treadles - 1, lifting[0]) + [lifting[8]],
     treadling: [0, treadles - 1],
   }
+}
 
+fn plain_weave_page(draft: Draft) -> List<Text> {
   page(1, 1, grid_of(samples.plain), draft).lines().map(line => "{line}")
 }
 
 test "the chart is as wide as usual, or as the threading if that's longer" {
   (ends, width) = each((2, 12), (10, 12), (12, 12), (14, 14), (24, 24))
-  lines = plain_weave_page(ends, treadles: 2)
+  lines = plain_weave_page(plain_weave_draft(ends, treadles: 2))
   expect lines[3] == "{". 9 ".repeat(width / 2)}  . o"
   expect lines[4] == "{". ".repeat(width)}  . ."
   expect lines[11] == "{"1 . ".repeat(width / 2)}  o ."
@@ -93,11 +96,17 @@ test "the chart is as wide as usual, or as the threading if that's longer" {
 }
 
 test "treadle 10 is written in full, starting in its own column" {
-  lines = plain_weave_page(ends: 2, treadles: 10)
+  lines = plain_weave_page(plain_weave_draft(ends: 2, treadles: 10))
   expect lines[1] == "9 shafts, 10 treadles, longest float 1"
   expect lines[3] == ". 9 . 9 . 9 . 9 . 9 . 9   . . . . . . . . . o"
   expect lines[14] == "░░██░░██░░██░░██░░██░░██  . . . . . . . . . 10"
   expect lines.last_items(2) == ["Treadle 10 lifts: 9", "Treadling, bottom to top: 10 1"]
+}
+
+test "a hem's treadles are the page's last line, and treadle 10 is written in full there too" {
+  draft = plain_weave_draft(ends: 2, treadles: 10)
+  expect plain_weave_page(hemmed(draft, treadles: 10, keeps_tie_up: true))
+    == plain_weave_page(draft) + ["Hem treadling: 1 10"]
 }
 
 test "each swatch stands under its own number" (drawn: List<AnyGrid>) {

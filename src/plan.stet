@@ -102,6 +102,12 @@ pub fn plan_lines(draft: Draft) -> List<Text> {
   lines
 }
 
+// The line that follows the plan, if the draft has a hem.
+pub fn hem_lines(draft: Draft) -> List<Text> {
+  hem = draft.hem else return []
+  ["Hem treadling: {counted_from_one([hem.odd, hem.even])}"]
+}
+
 fn treadling_line(treadles: [Size]) -> Text {
   proved require treadles.size > 0, every treadle in treadles { treadle < max_treadles }
 
