@@ -1,8 +1,9 @@
 // Looks up what the weaver typed, or tells her why it isn't there.
 import ./catalog { Catalog, nothing_is_counted_twice }
 import ./copies { is_copy, turned }
-import ./draft { shafts_needed, treadles_needed }
+import ./draft { Draft, shafts_needed, treadles_needed }
 import ./grid { Grid, max_side }
+import ./hem { Refusal, hemmed }
 import ./likeness
 import ./limits { Limits, copy_is_allowed }
 import ./loom { Loom, has_fitting_copy }
@@ -54,6 +55,27 @@ fn work_needed(loom: Loom, unfit: Grid) -> Str {
 
   any_tie_up = Loom(Setup { threading: loom.setup.threading, tie_up: none }, loom.limits)
   if any_tie_up.fitting_copy(unfit) is none { "rethreading" } else { "retying" }
+}
+
+// How to weave a grid that's offered, with a hem if she asked for one.
+pub fn plan(offer: Offer, grid: Grid, has_hem: Bool) -> Draft {
+  draft = offer.draft(grid)
+  if not has_hem { return draft }
+
+  treadles = offer.catalog.limits.treadles
+  hemmed(draft, treadles, keeps_tie_up: offer.loom?.setup.tie_up is not none) catch refusal {
+    fail NoWeave { reason: why_no_hem(refusal, treadles) }
+  }
+}
+
+fn why_no_hem(refusal: Refusal, treadles: Int) -> Text {
+  match refusal {
+    :shared_shaft(shaft) =>
+      "the hem can't be woven: shaft {shaft + 1} carries both an odd and an even end"
+    :not_tied(pick) =>
+      "the hem can't be woven without retying: no treadle lifts just the {pick.name} ends"
+    :too_few_treadles(needed) => "the hem can't be woven: with it the plan needs {needed} treadles, and the limit is {treadles}"
+  }
 }
 
 // The cloth can be shifted and turned so that it meets every limit.

@@ -17,6 +17,7 @@ data Options {
   threading: Threading?,  // each end's shaft, such as 123432, to weave without rethreading
   // the shafts that each treadle lifts, such as 12/23/34/41, to weave without retying
   tie_up: TieUp?,
+  hem: Bool,  // with draw, also give the two treadles for a plain-weave hem
   command: Command,
 }
   where threading is not some(threaded) or threaded.highest_shaft() <= shafts,
@@ -27,7 +28,8 @@ data Options {
     tie_up is not some(tied) or tied.lifts_only(shaft => shaft < shafts),
     "--tie-up has a shaft above --shafts",
     (threading, tie_up) is not (some(threaded), some(tied)) or tied.suits(threaded),
-    "--tie-up lifts a shaft that --threading leaves empty"
+    "--tie-up lifts a shaft that --threading leaves empty",
+    not hem or command is :draw(_), "--hem is only for draw"
 
 type Command =
   | count              // count the distinct sound weaves
@@ -66,15 +68,16 @@ fn list(offer: Offer) -> Text {
   drawing.gallery(weaves)
 }
 
-fn answer(command: Command, offer: Offer) -> Text {
+fn answer(command: Command, offer: Offer, has_hem: Bool) -> Text {
   spec catalog = offer.catalog
   claim never panics
   claim terminates
   claim match command {
     :count => succeeds and result == "{offer.count()}"
     :list => succeeds and result == list(offer)
-    :draw(number) => if offer.weave(number) is some(grid) {
-      succeeds and result == drawing.page(number, catalog.count(), grid, offer.draft(grid))
+    :draw(number) => if offer.weave(number) is some(grid)
+        and lookup.plan(offer, grid, has_hem) returns draft {
+      succeeds and result == drawing.page(number, catalog.count(), grid, draft)
     } else {
       fails
     }
@@ -91,7 +94,7 @@ fn answer(command: Command, offer: Offer) -> Text {
     :list => list(offer)
     :draw(number) => {
       grid = lookup.offered(offer, number)
-      drawing.page(number, offer.catalog.count(), grid, offer.draft(grid))
+      drawing.page(number, offer.catalog.count(), grid, lookup.plan(offer, grid, has_hem))
     }
     :find(grid) => {
       number = lookup.number(offer.catalog, grid)
@@ -108,24 +111,26 @@ fn main() -> u8 {
   // that were typed.
   claim cli.read<Options> called
   claim after cli.read<Options>(_, _, _, _, _) returned _ { answer called }
-  claim before answer(command, offer) {
+  claim before answer(command, offer, has_hem) {
     last cli.read<Options>(_, _, _, _, _) returned typed
       and command == typed.command
+      and has_hem == typed.hem
       and offer.catalog.limits == typed.limits()
       and offer.loom?.setup == typed.setup()
   }
 
-  claim after answer(_, _) returned text {
+  claim after answer(_, _, _) returned text {
     Console.print(text) called and Console.print.calls.size == 1
   }
 
-  claim after answer(_, _) failed _ { Console.print never called and io.report called }
+  claim after answer(_, _, _) failed _ { Console.print never called and io.report called }
   claim if answer called {
     result == if answer returned _ { 0 } else { 1 }
   }
 
   options = cli.read<Options>("weaves") catch e { return cli.report(e) }
-  text = answer(options.command, Offer(options.limits(), options.setup())) catch e {
+  offer = Offer(options.limits(), options.setup())
+  text = answer(options.command, offer, options.hem) catch e {
     return io.report(1, "weaves: {system.unquoted_line(e.reason)}")
   }
 

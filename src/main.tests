@@ -2,6 +2,7 @@
 import server/scenarios { CommandResult, run_command }
 import ./model
 import ./printed { Plan, Swatch }
+import ./samples
 
 const tweed_loom = "-r 4x4 -s 4 -t 4 -f 2"
 
@@ -51,6 +52,7 @@ test "the help says which option is which limit" with scenarios {
       ("-f, --float", "unbound"),
       ("--threading", "each end's shaft"),
       ("--tie-up", "each treadle lifts"),
+      ("--hem", "plain-weave hem"),
     ] {
       expect run.stdout.lines().any(line => line.contains(option) and line.contains(meaning))
     }
@@ -445,5 +447,261 @@ test "with a set-up, every command offers just the model's weaves, under their u
 
     expect output_of("count {options}") == "{swatches.size}\n"
     expect printed.swatches(output_of("list {options}")) == swatches
+  })
+}
+
+const both_added_page = """
+  Weave 245 of 248: x..x/..xx/.xx./xx..
+  4 shafts, 6 treadles, longest float 2
+
+  . . . 4 . . . 4 . . . 4   o o . . . o
+  . . 3 . . . 3 . . . 3 .   . o o . o .
+  . 2 . . . 2 . . . 2 . .   . . o o . o
+  1 . . . 1 . . . 1 . . .   o . . o o .
+
+  ██░░░░████░░░░████░░░░██  1 . . . . .
+  ░░░░████░░░░████░░░░████  . 2 . . . .
+  ░░████░░░░████░░░░████░░  . . 3 . . .
+  ████░░░░████░░░░████░░░░  . . . 4 . .
+  ██░░░░████░░░░████░░░░██  1 . . . . .
+  ░░░░████░░░░████░░░░████  . 2 . . . .
+  ░░████░░░░████░░░░████░░  . . 3 . . .
+  ████░░░░████░░░░████░░░░  . . . 4 . .
+  ██░░░░████░░░░████░░░░██  1 . . . . .
+  ░░░░████░░░░████░░░░████  . 2 . . . .
+  ░░████░░░░████░░░░████░░  . . 3 . . .
+  ████░░░░████░░░░████░░░░  . . . 4 . .
+
+  ██ warp on top   ░░ weft on top   o shaft lifted
+
+  Threading, left to right: 1 2 3 4
+  Treadle 1 lifts: 1 4
+  Treadle 2 lifts: 3 4
+  Treadle 3 lifts: 2 3
+  Treadle 4 lifts: 1 2
+  Treadle 5 lifts: 1 3
+  Treadle 6 lifts: 2 4
+  Treadling, bottom to top: 4 3 2 1
+  Hem treadling: 5 6
+  """
+
+test "a hem adds both of its treadles after the others, the odd ends' first" with scenarios {
+  with_tool(() => {
+    expect output_of("draw 245 -r 4x4 -s 4 -t 6 -f 3 --hem") == "{both_added_page}\n"
+  })
+}
+
+const both_found_page = """
+  Weave 244 of 248: .x.x/..xx/x.x./xx..
+  4 shafts, 4 treadles, longest float 2
+
+  . . . 4 . . . 4 . . . 4   o o . .
+  . . 3 . . . 3 . . . 3 .   . o o .
+  . 2 . . . 2 . . . 2 . .   o . . o
+  1 . . . 1 . . . 1 . . .   . . o o
+
+  ░░██░░██░░██░░██░░██░░██  1 . . .
+  ░░░░████░░░░████░░░░████  . 2 . .
+  ██░░██░░██░░██░░██░░██░░  . . 3 .
+  ████░░░░████░░░░████░░░░  . . . 4
+  ░░██░░██░░██░░██░░██░░██  1 . . .
+  ░░░░████░░░░████░░░░████  . 2 . .
+  ██░░██░░██░░██░░██░░██░░  . . 3 .
+  ████░░░░████░░░░████░░░░  . . . 4
+  ░░██░░██░░██░░██░░██░░██  1 . . .
+  ░░░░████░░░░████░░░░████  . 2 . .
+  ██░░██░░██░░██░░██░░██░░  . . 3 .
+  ████░░░░████░░░░████░░░░  . . . 4
+
+  ██ warp on top   ░░ weft on top   o shaft lifted
+
+  Threading, left to right: 1 2 3 4
+  Treadle 1 lifts: 2 4
+  Treadle 2 lifts: 3 4
+  Treadle 3 lifts: 1 3
+  Treadle 4 lifts: 1 2
+  Treadling, bottom to top: 4 3 2 1
+  Hem treadling: 3 1
+  """
+
+test "a hem uses treadles that the weave already has" with scenarios {
+  with_tool(() => {
+    expect output_of("draw 244 -r 4x4 -s 4 -t 6 -f 3 --hem") == "{both_found_page}\n"
+  })
+}
+
+const one_added_page = """
+  Weave 64 of 248: xxx./.x.x/.x../x...
+  4 shafts, 5 treadles, longest float 3
+
+  . . . 4 . . . 4 . . . 4   . o . . .
+  . . 3 . . . 3 . . . 3 .   o . . . o
+  . 2 . . . 2 . . . 2 . .   o o o . .
+  1 . . . 1 . . . 1 . . .   o . . o o
+
+  ██████░░██████░░██████░░  1 . . . .
+  ░░██░░██░░██░░██░░██░░██  . 2 . . .
+  ░░██░░░░░░██░░░░░░██░░░░  . . 3 . .
+  ██░░░░░░██░░░░░░██░░░░░░  . . . 4 .
+  ██████░░██████░░██████░░  1 . . . .
+  ░░██░░██░░██░░██░░██░░██  . 2 . . .
+  ░░██░░░░░░██░░░░░░██░░░░  . . 3 . .
+  ██░░░░░░██░░░░░░██░░░░░░  . . . 4 .
+  ██████░░██████░░██████░░  1 . . . .
+  ░░██░░██░░██░░██░░██░░██  . 2 . . .
+  ░░██░░░░░░██░░░░░░██░░░░  . . 3 . .
+  ██░░░░░░██░░░░░░██░░░░░░  . . . 4 .
+
+  ██ warp on top   ░░ weft on top   o shaft lifted
+
+  Threading, left to right: 1 2 3 4
+  Treadle 1 lifts: 1 2 3
+  Treadle 2 lifts: 2 4
+  Treadle 3 lifts: 2
+  Treadle 4 lifts: 1
+  Treadle 5 lifts: 1 3
+  Treadling, bottom to top: 4 3 2 1
+  Hem treadling: 5 2
+  """
+
+test "a hem adds just the treadle that's missing" with scenarios {
+  with_tool(() => {
+    expect output_of("draw 64 -r 4x4 -s 4 -t 6 -f 4 --hem") == "{one_added_page}\n"
+  })
+}
+
+const empty_shafts_page = """
+  Weave 247 of 248: ..xx/xx../..xx/xx..
+  6 shafts, 4 treadles, longest float 2
+
+  . . . 6 . . . 6 . . . 6   o . . o
+  . . 5 . . . 5 . . . 5 .   o . o .
+  . . . . . . . . . . . .   . . . .
+  . . . . . . . . . . . .   . . . .
+  . 2 . . . 2 . . . 2 . .   . o . o
+  1 . . . 1 . . . 1 . . .   . o o .
+
+  ░░░░████░░░░████░░░░████  1 . . .
+  ████░░░░████░░░░████░░░░  . 2 . .
+  ░░░░████░░░░████░░░░████  1 . . .
+  ████░░░░████░░░░████░░░░  . 2 . .
+  ░░░░████░░░░████░░░░████  1 . . .
+  ████░░░░████░░░░████░░░░  . 2 . .
+  ░░░░████░░░░████░░░░████  1 . . .
+  ████░░░░████░░░░████░░░░  . 2 . .
+  ░░░░████░░░░████░░░░████  1 . . .
+  ████░░░░████░░░░████░░░░  . 2 . .
+  ░░░░████░░░░████░░░░████  1 . . .
+  ████░░░░████░░░░████░░░░  . 2 . .
+
+  ██ warp on top   ░░ weft on top   o shaft lifted
+
+  Threading, left to right: 1 2 5 6
+  Treadle 1 lifts: 5 6
+  Treadle 2 lifts: 1 2
+  Treadle 3 lifts: 1 5
+  Treadle 4 lifts: 2 6
+  Treadling, bottom to top: 2 1 2 1
+  Hem treadling: 3 4
+  """
+
+test "a hem's treadles lift no empty shaft" with scenarios {
+  with_tool(() => {
+    expect output_of("draw 247 -r 4x4 -s 8 -t 8 -f 3 --threading 1256 --hem")
+      == "{empty_shafts_page}\n"
+  })
+}
+
+const tied_alike_page = """
+  Weave 245 of 248: x..x/..xx/.xx./xx..
+  4 shafts, 7 treadles, longest float 2
+
+  . . . 4 . . . 4 . . . 4   o . . o o . .
+  . . 3 . . . 3 . . . 3 .   . . o o . o o
+  . 2 . . . 2 . . . 2 . .   o o o . . . .
+  1 . . . 1 . . . 1 . . .   . o . . o o o
+
+  ██░░░░████░░░░████░░░░██  . . . . 5 . .
+  ░░░░████░░░░████░░░░████  . . . 4 . . .
+  ░░████░░░░████░░░░████░░  . . 3 . . . .
+  ████░░░░████░░░░████░░░░  . 2 . . . . .
+  ██░░░░████░░░░████░░░░██  . . . . 5 . .
+  ░░░░████░░░░████░░░░████  . . . 4 . . .
+  ░░████░░░░████░░░░████░░  . . 3 . . . .
+  ████░░░░████░░░░████░░░░  . 2 . . . . .
+  ██░░░░████░░░░████░░░░██  . . . . 5 . .
+  ░░░░████░░░░████░░░░████  . . . 4 . . .
+  ░░████░░░░████░░░░████░░  . . 3 . . . .
+  ████░░░░████░░░░████░░░░  . 2 . . . . .
+
+  ██ warp on top   ░░ weft on top   o shaft lifted
+
+  Threading, left to right: 1 2 3 4
+  Treadle 1 lifts: 2 4
+  Treadle 2 lifts: 1 2
+  Treadle 3 lifts: 2 3
+  Treadle 4 lifts: 3 4
+  Treadle 5 lifts: 1 4
+  Treadle 6 lifts: 1 3
+  Treadle 7 lifts: 1 3
+  Treadling, bottom to top: 2 3 4 5
+  Hem treadling: 6 1
+  """
+
+test "a hem uses the first of two treadles tied alike" with scenarios {
+  with_tool(() => {
+    expect output_of(
+      "draw 245 -r 4x4 -s 4 -t 8 -f 3 --threading 1234 --tie-up 24/12/23/34/41/31/13 --hem"
+    ) == "{tied_alike_page}\n"
+  })
+}
+
+test "draw says why a hem can't be woven" with scenarios {
+  twill = "draw 245 -r 4x4 -s 4 -t 6 -f 3"
+  with_tool(() => {
+    for (command, why) in [
+      ("draw 2 -r 3x3 -s 4 -t 6 -f 3", ": shaft 1 carries both an odd and an even end"),
+      ("draw 4 {tweed_loom}", ": with it the plan needs 6 treadles, and the limit is 4"),
+      (
+        "{twill} --threading 1234 --tie-up 12/23/34/41",
+        " without retying: no treadle lifts just the odd ends",
+      ),
+      (
+        "{twill} --threading 1234 --tie-up 12/23/34/41/13",
+        " without retying: no treadle lifts just the even ends",
+      ),
+    ] {
+      expect_refusal("{command} --hem", 1, "the hem can't be woven{why}")
+    }
+  })
+}
+
+test "draw makes its usual refusals before it looks for a hem" with scenarios {
+  loom = "-r 4x4 -s 4 -t 6 -f 3 --hem"
+  with_tool(() => {
+    for (command, message) in [
+      ("draw 249 --threading 123", "there's no weave 249: the numbers run from 1 to 248"),
+      ("draw 245 --threading 1232", "weave 245 can't be woven without rethreading"),
+      ("draw 245 --threading 123", "weave 245 can't be woven without rethreading"),
+      ("draw 245 --threading 1234 --tie-up 12/34", "weave 245 can't be woven without retying"),
+    ] {
+      expect_refusal("{command} {loom}", 1, message)
+    }
+  })
+}
+
+test "only draw takes --hem, which has no value and may come anywhere" with scenarios {
+  loom = "-r 4x4 -s 4 -t 6 -f 3"
+  with_tool(() => {
+    for command in ["count", "list", "find {samples.twill}", "find x./.x"] {
+      for arguments in ["{command} {loom} --hem", "--hem {command} {loom}"] {
+        expect_refusal(arguments, 2, "--hem is only for draw (see --help)")
+      }
+    }
+
+    expect_refusal("draw 245 {loom} --hem=yes", 2, "--hem doesn't take a value (see --help)")
+    for command in ["--hem draw 245", "draw --hem 245", "draw 245 --hem --hem"] {
+      expect output_of("{command} {loom}") == "{both_added_page}\n"
+    }
   })
 }
