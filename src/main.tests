@@ -1,7 +1,7 @@
 // These tests run the real main on a simulated machine.
 import server/scenarios { CommandResult, run_command }
 import ./model
-import ./printed { Plan, Swatch }
+import ./printed { Chart, Plan, Swatch }
 import ./samples
 
 const tweed_loom = "-r 4x4 -s 4 -t 4 -f 2"
@@ -702,6 +702,79 @@ test "only draw takes --hem, which has no value and may come anywhere" with scen
     expect_refusal("draw 245 {loom} --hem=yes", 2, "--hem doesn't take a value (see --help)")
     for command in ["--hem draw 245", "draw --hem 245", "draw 245 --hem --hem"] {
       expect output_of("{command} {loom}") == "{both_added_page}\n"
+    }
+  })
+}
+
+fn plan_on(page: Str) -> Plan {
+  printed.plan_in_words(page.split_text("\n\n").list()[4].lines())
+}
+
+// The page with a hem is the usual one, apart from the hem's treadles, and they make plain weave.
+fn expect_hemmed_page(page: Str, usual: Str, expected: model.Hemmed) {
+  (without_hem, some(_)) = page.cut_text("Hem treadling: ") else panic("the page has no hem")
+  before = plan_on(usual)
+  plan = plan_on(without_hem)
+  expect plan == Plan { ..before, tie_up: expected.tie_up } and printed.hem_on(page) == expected.hem
+  expect page.lines()[..2] == [
+    usual.lines()[0],
+    usual.lines()[1].replace(" {before.tie_up.size} treadles", " {plan.tie_up.size} treadles"),
+  ]
+
+  hem = Plan { ..plan, threading: plan.threading.repeat(3), treadling: printed.hem_on(page) }
+  expect hem.woven() == model.tiled(model.parsed(samples.plain), hem.threading.size, 2)
+
+  chart = chart_on(usual)
+  expect chart_on(page) == Chart { ..chart, plan: Plan { ..chart.plan, tie_up: expected.tie_up } }
+}
+
+fn chart_on(page: Str) -> Chart {
+  sections = page.split_text("\n\n").map(section => section.lines())
+  printed.chart(sections[1], sections[2])
+}
+
+test "every weave gets the model's hem, or is refused for the model's reason" with scenarios {
+  set_time_limit(120s)
+  (limits, treadles, setup) = each(
+    ("-r 4x4 -f 2", 4, ""),
+    ("-r 4x3 -f 3", 3, ""),
+    ("-r 4x3 -f 3", 4, ""),
+    ("-r 4x3 -f 3", 5, ""),
+    ("-r 3x4 -f 3", 6, ""),
+    ("-r 2x5 -f 4", 2, ""),
+    ("-r 4x3 -f 3", 4, "--threading 2792"),
+    ("-r 3x4 -f 3", 6, "--threading 123456"),
+    ("-r 3x4 -f 3", 6, "--threading 123456123"),
+    ("-r 4x3 -f 3", 10, "--threading 1234 --tie-up 12/23/34/41/13/2/4"),
+    ("-r 4x3 -f 3", 10, "--threading 1234 --tie-up 123/4/31/2/1/13/12/32/34/42"),
+  )
+  loom = "{limits} -s 9 -t {treadles}"
+  with_tool(() => {
+    for number in 1..=printed.number_in(output_of("count {loom}").trim()) {
+      command = "draw {number} {loom} {setup}"
+      usual = run_command(command)
+      run = run_command("{command} --hem")
+      if usual.exit_code != 0 {
+        expect run == usual
+        continue
+      }
+
+      plan = plan_on(usual.stdout)
+      modeled = model.Setup { threading: plan.threading, tie_up: plan.tie_up }
+      expected = modeled.hemmed(treadles, is_given: setup.contains("--tie-up")) catch reason {
+        why = match reason {
+          :shared_shaft => "both an odd and an even end"
+          :not_tied => "without retying"
+          :too_few_treadles => "the limit is {treadles}"
+        }
+
+        expect run.exit_code == 1 and run.stdout.is_empty()
+        expect run.stderr.starts_with("weaves: the hem can't be woven") and run.stderr.contains(why)
+        continue
+      }
+
+      expect run == CommandResult { stdout: run.stdout }
+      expect_hemmed_page(run.stdout, usual.stdout, expected)
     }
   })
 }

@@ -61,6 +61,11 @@ pub fn plan_in_words(lines: [Str]) -> Plan {
   }
 }
 
+// The treadles on a page's last line.
+pub fn hem_on(page: Str) -> List<Int> {
+  numbers_after("Hem treadling: ", page.lines().last() else panic("a page has lines"))
+}
+
 pub data Chart { shafts: Int, plan: Plan, cloth: Cloth }
 
 // The one place in a run of marks that isn't a dot, counted from 1. It has to show that number.

@@ -1,0 +1,21 @@
+#!/bin/sh
+# Runs the built program, $PROGRAM, on the largest repeat, with a hem.
+set -eu
+
+expect_equal() {
+  [ "$1" = "$2" ] || { echo "expected '$2', but got '$1'"; exit 1; }
+}
+
+big_loom="-r 5x5 -s 9 -t 10 -f 4"
+
+# Five ends take a hem only if the odd and the even repeats are threaded on different shafts.
+status=0
+"$PROGRAM" draw 89434 $big_loom --hem > page 2> message || status=$?
+expect_equal "$status $(cat page message)" \
+  "1 weaves: the hem can't be woven: shaft 1 carries both an odd and an even end"
+
+"$PROGRAM" draw 89266 $big_loom --threading 12345678541234567854 --hem > page
+expect_equal "$(tail -n 4 page)" "Treadle 5 lifts: 1 3 5 7
+Treadle 6 lifts: 2 4 6 8
+Treadling, bottom to top: 4 2 3 2 1
+Hem treadling: 5 6"
