@@ -37,6 +37,31 @@ pub spec fn Draft.weaves(self, grid: Grid) -> Bool {
   }
 }
 
+// These lifts raise every other end from the one at `first`, however wide the warp is, and they
+// raise no empty shaft.
+pub spec fn Draft.alternates(self, lifts: [Bool], first: Int) -> Bool {
+  @is_complete()
+    and lifts.size == @shafts
+    and (every end: Size {
+      lifts[@threading[end % @threading.size]] == (end % 2 == first)
+    })
+    and every shaft, is_lifted in lifts {
+      if is_lifted {
+        any threaded in @threading { threaded == shaft }
+      }
+    }
+}
+
+// If the draft has a hem, its two treadles make plain weave, starting with the leftmost end up.
+pub spec fn Draft.has_plain_hem(self) -> Bool {
+  if @hem is some(hem) {
+    hem.odd < @treadles()
+      and hem.even < @treadles()
+      and @alternates(@tie_up[hem.odd], 0)
+      and @alternates(@tie_up[hem.even], 1)
+  }
+}
+
 pub fn columns(grid: Grid) -> List<u32> {
   List.filled_by(grid.repeat.ends, end => grid.column(end))
 }
@@ -50,6 +75,7 @@ pub fn Draft.new(grid: Grid) -> Draft {
   claim never panics
   claim result.shafts == shafts_needed(grid) and result.treadles() == treadles_needed(grid)
   claim result.threading.size == grid.repeat.ends and result.weaves(grid)
+  claim result.hem is none
 
   shafts = group_alike(columns(grid))
   treadles = group_alike(rows(grid))

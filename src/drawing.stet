@@ -3,22 +3,29 @@ import ./draft { Draft }
 import ./floats { longest_float }
 import ./grid { Grid, Place, Side }
 import ./offer { Numbered }
-import ./plan { hem_lines, is_plan_for, is_small, plan_lines }
+import ./plan { hem_lines, is_hem_for, is_plan_for, is_small, plan_lines }
 
 const warp_cell = "██"
 const weft_cell = "░░"
 
 // A weave's heading, its chart, and the same plan in words.
 pub fn page(number: Int, count: Int, grid: Grid, draft: Draft) -> Text {
-  proved require draft.weaves(grid), is_small(draft)
+  proved require draft.weaves(grid), draft.has_plain_hem(), is_small(draft)
 
   spec needs = "{draft.shafts} shafts, {draft.treadles()} treadles"
   claim longest_float(grid) is some(float)
     and result.starts_with("Weave {number} of {count}: {grid}\n{needs}, longest float {float}\n")
 
   spec words = plan_lines(draft)
-  claim result.ends_with("\n{(words + hem_lines(draft)).join("\n")}")
+  spec hem = hem_lines(draft)
+  claim result.ends_with("\n{(words + hem).join("\n")}")
   claim is_plan_for(words, grid, draft.threading.size, draft.shafts, draft.treadles())
+  claim if draft.hem is none {
+    hem.is_empty()
+  } else {
+    hem.size == 1 and is_hem_for(hem[0], words, draft.threading.size, draft.treadles())
+  }
+
   claim result.contains(cloth_lines(grid, draft).join("\n"))
 
   // The legend says what the drawn cells mean.

@@ -13,10 +13,50 @@ pub type Refusal =
   | not_tied(Pick)          // The tie-up has to be kept, and has no treadle for this pick.
   | too_few_treadles(Size)  // The weave and its hem need this many.
 
+// The plan is the draft with a hem. Nothing else differs, but for any treadles after the draft's.
+pub spec fn adds_hem(plan: Draft, draft: Draft, treadles: Int, keeps_tie_up: Bool) -> Bool {
+  plan.hem is not none
+    and plan.has_plain_hem()
+    and plan.shafts == draft.shafts
+    and plan.threading == draft.threading
+    and plan.treadling == draft.treadling
+    and draft.treadles() <= plan.treadles() <= treadles
+    and (every treadle, lifts in draft.tie_up { plan.tie_up[treadle] == lifts })
+    and if keeps_tie_up { plan.treadles() == draft.treadles() }
+}
+
 // The same draft with a hem, on a loom that has `treadles` treadles.
 pub fn hemmed(draft: Draft, treadles: Int, keeps_tie_up: Bool) -> Draft {
+  proved require draft.is_complete()
+
+  claim if succeeds {
+    adds_hem(result, draft, treadles, keeps_tie_up)
+  } else {
+    every plan: Draft { not adds_hem(plan, draft, treadles, keeps_tie_up) }
+  }
+
+  // Only the hem's own treadles are added.
+  claim if succeeds {
+    result.treadles() <= draft.treadles() + 2
+      and result.hem is some(hem)
+      and every added in draft.treadles()..result.treadles() {
+        added == hem.odd or added == hem.even
+      }
+  }
+
   odd_shafts = shafts_of(draft, :odd)
   even_shafts = shafts_of(draft, :even)
+  prove every plan: Draft {
+    if adds_hem(plan, draft, treadles, keeps_tie_up) and plan.hem is some(hem) {
+      plan.tie_up[hem.odd] == odd_shafts and plan.tie_up[hem.even] == even_shafts
+    }
+  } by {
+    if plan.hem is some(hem) {
+      lifts_are_forced(draft, :odd, plan.tie_up[hem.odd])
+      lifts_are_forced(draft, :even, plan.tie_up[hem.even])
+    }
+  }
+
   for shaft in 0..draft.shafts {
     if odd_shafts[shaft] and even_shafts[shaft] { fail Refusal.shared_shaft(shaft) }
   }
@@ -37,9 +77,46 @@ pub fn hemmed(draft: Draft, treadles: Int, keeps_tie_up: Bool) -> Draft {
 // For each shaft, whether it carries one of the pick's ends. That takes the threading twice
 // through, since one of odd length starts again on an even end.
 fn shafts_of(draft: Draft, pick: Pick) -> List<Bool> {
+  proved require draft.is_complete()
+
+  claim result.size == draft.shafts
+  claim every end: Size {
+    if end % 2 == pick.first_end { result[draft.threading[end % draft.threading.size]] }
+  }
+
+  claim every shaft, is_lifted in result {
+    if is_lifted {
+      any end: Size {
+        end % 2 == pick.first_end and draft.threading[end % draft.threading.size] == shaft
+      }
+    }
+  }
+
   threading = draft.threading
   ends = List.filled_by(threading.size, at => threading[(pick.first_end + 2 * at) % threading.size])
+  prove every end: Size {
+    if end % 2 == pick.first_end {
+      ends[end / 2 % threading.size] == threading[end % threading.size]
+    }
+  } by {
+    alternate_ends_repeat(end, threading.size)
+  }
+
   List.filled_by(draft.shafts, shaft => ends.has(shaft))
+}
+
+// There's only one way to tie a treadle for a hem pick.
+proof fn lifts_are_forced(draft: Draft, pick: Pick, lifts: [Bool]) {
+  require draft.alternates(lifts, pick.first_end)
+
+  claim lifts == shafts_of(draft, pick)
+}
+
+// Every end of the warp is threaded like one in the first two repeats, and is odd just if that is.
+proof fn alternate_ends_repeat(end: Size, threaded: Int) {
+  require threaded > 0
+
+  claim (end % 2 + 2 * (end / 2 % threaded)) % threaded == end % threaded
 }
 
 // The first treadle that lifts just these shafts. If there's none, it's added after the others.

@@ -3,11 +3,12 @@ import ./catalog { Catalog, nothing_is_counted_twice }
 import ./copies { is_copy, turned }
 import ./draft { Draft, shafts_needed, treadles_needed }
 import ./grid { Grid, max_side }
-import ./hem { Refusal, hemmed }
+import ./hem { Refusal, adds_hem, hemmed }
 import ./likeness
 import ./limits { Limits, copy_is_allowed }
-import ./loom { Loom, has_fitting_copy }
+import ./loom { Loom, fits, has_fitting_copy, keeps, spares_empty_shafts }
 import ./offer { Offer }
+import ./plan { is_small }
 import ./setup { Setup }
 import ./soundness { Threads, holds_together, loose_threads }
 
@@ -58,7 +59,34 @@ fn work_needed(loom: Loom, unfit: Grid) -> Str {
 }
 
 // How to weave a grid that's offered, with a hem if she asked for one.
-pub fn plan(offer: Offer, grid: Grid, has_hem: Bool) -> Draft {
+pub fn draft_for(offer: Offer, grid: Grid, has_hem: Bool) -> Draft {
+  proved require offer.catalog.limits.allows(grid)
+  proved require if offer.loom is some(loom) { fits(grid, loom.setup, loom.limits) }
+
+  spec usual = offer.draft(grid)
+  spec limits = offer.catalog.limits
+  spec is_tied = offer.loom is some(loom) and loom.setup.tie_up is not none
+  claim if not has_hem {
+    succeeds and result == usual and result.hem is none
+  } else if succeeds {
+    adds_hem(result, usual, limits.treadles, is_tied)
+  } else {
+    every other: Draft { not adds_hem(other, usual, limits.treadles, is_tied) }
+  }
+
+  // With a hem or without, her loom can weave the plan as it's set up, and it gives the grid.
+  claim if succeeds {
+    result.weaves(grid)
+      and is_small(result)
+      and result.shafts <= limits.shafts
+      and result.treadles() <= limits.treadles
+  }
+
+  claim if succeeds and offer.loom is some(loom) {
+    keeps(result, loom.setup)
+      and every lifts in result.tie_up { spares_empty_shafts(lifts, loom.setup.threading) }
+  }
+
   draft = offer.draft(grid)
   if not has_hem { return draft }
 

@@ -21,7 +21,7 @@ pub spec fn keeps(draft: Draft, setup: Setup) -> Bool {
     }
 }
 
-spec fn spares_empty_shafts(lifts: [Bool], threading: Threading) -> Bool {
+pub spec fn spares_empty_shafts(lifts: [Bool], threading: Threading) -> Bool {
   every shaft, is_lifted in lifts {
     if is_lifted {
       any threaded in threading.shafts { threaded == shaft }

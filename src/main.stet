@@ -76,7 +76,7 @@ fn answer(command: Command, offer: Offer, has_hem: Bool) -> Text {
     :count => succeeds and result == "{offer.count()}"
     :list => succeeds and result == list(offer)
     :draw(number) => if offer.weave(number) is some(grid)
-        and lookup.plan(offer, grid, has_hem) returns draft {
+        and lookup.draft_for(offer, grid, has_hem) returns draft {
       succeeds and result == drawing.page(number, catalog.count(), grid, draft)
     } else {
       fails
@@ -94,7 +94,7 @@ fn answer(command: Command, offer: Offer, has_hem: Bool) -> Text {
     :list => list(offer)
     :draw(number) => {
       grid = lookup.offered(offer, number)
-      drawing.page(number, offer.catalog.count(), grid, lookup.plan(offer, grid, has_hem))
+      drawing.page(number, offer.catalog.count(), grid, lookup.draft_for(offer, grid, has_hem))
     }
     :find(grid) => {
       number = lookup.number(offer.catalog, grid)

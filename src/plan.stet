@@ -26,6 +26,28 @@ pub spec fn is_plan_for(lines: [Text], grid: Grid, ends: Int, shafts: Int, tread
     }
 }
 
+// On the threading in the plan's lines, the two treadles in the hem's line make plain weave across
+// a warp of any width. The first lifts just the odd ends, and the second just the even ends.
+pub spec fn is_hem_for(line: [u8], plan: [Text], ends: Int, treadles: Int) -> Bool {
+  words = words_after("Hem treadling: ", line)
+  ends > 0
+    and plan.size == treadles + 2
+    and line.starts_with("Hem treadling: ")
+    and words.size == 2
+    and every end: Size {
+      shaft = digit_in(plan[0], ends, end % ends)
+      odd = number_in(words[0])
+      even = number_in(words[1])
+      is_odd = (end + 1) % 2 == 1
+      1 <= odd <= treadles
+        and 1 <= even <= treadles
+        and plan[odd].starts_with(tie_label(odd))
+        and plan[even].starts_with(tie_label(even))
+        and lifts_shaft(plan[odd], odd, shaft) == is_odd
+        and lifts_shaft(plan[even], even, shaft) == not is_odd
+    }
+}
+
 // The line is the label and then `count` digits, with spaces between them.
 spec fn has_digits(line: [u8], label: [u8], count: Int) -> Bool {
   line.starts_with(label)
@@ -38,11 +60,12 @@ spec fn digit_in(line: [u8], count: Int, at: Int) -> Int {
   Int(line.get(line.size + 1 - 2 * (count - at)) else 0) - '0'
 }
 
-// The words of the treadling, after its label.
-spec fn treadles_in(line: [u8]) -> [[u8]] {
-  label = "Treadling, bottom to top: "
+// The words of a line, after its label.
+spec fn words_after(label: [u8], line: [u8]) -> [[u8]] {
   if line.size >= label.size { line[label.size..].parts(' ') } else { [] }
 }
+
+spec fn treadles_in(line: [u8]) -> [[u8]] { words_after("Treadling, bottom to top: ", line) }
 
 // The number from 1 to 10 that a word spells, or else 0.
 spec fn number_in(word: [u8]) -> Int {
@@ -75,10 +98,10 @@ spec fn lists(line: [u8], label: [u8], places: [Size]) -> Bool {
     and every at, place in places { line[label.size + 2 * at] == '1' + place }
 }
 
-spec fn lists_treadles(line: [u8], treadles: [Size]) -> Bool {
-  line.starts_with("Treadling, bottom to top: ")
-    and treadles_in(line).size == treadles.size
-    and every at, treadle in treadles { number_in(treadles_in(line)[at]) == treadle + 1 }
+spec fn lists_treadles(line: [u8], label: [u8], treadles: [Size]) -> Bool {
+  line.starts_with(label)
+    and words_after(label, line).size == treadles.size
+    and every at, treadle in treadles { number_in(words_after(label, line)[at]) == treadle + 1 }
 }
 
 // Each of the draft's numbers is one digit, apart from treadle 10.
@@ -91,32 +114,44 @@ pub fn plan_lines(draft: Draft) -> List<Text> {
 
   claim result.size == draft.treadles() + 2
   claim lists(result[0], "Threading, left to right: ", draft.threading)
-  claim lists_treadles(result[result.size - 1], draft.treadling.reversed())
+  claim lists_treadles(
+    result[result.size - 1],
+    "Treadling, bottom to top: ",
+    draft.treadling.reversed(),
+  )
   claim every treadle, lifts in draft.tie_up { is_tie(result[treadle + 1], treadle, lifts) }
 
   var lines: List<Text> = ["Threading, left to right: {counted_from_one(draft.threading)}"]
   for treadle, lifts in draft.tie_up { lines.push(tie_line(treadle, lifts)) }
 
   // Cloth grows away from the weaver, so starting at the top would weave a mirror image.
-  lines.push(treadling_line(draft.treadling.reversed()))
+  lines.push(treadling_line("Treadling, bottom to top: ", draft.treadling.reversed()))
   lines
 }
 
 // The line that follows the plan, if the draft has a hem.
 pub fn hem_lines(draft: Draft) -> List<Text> {
+  proved require draft.has_plain_hem(), is_small(draft)
+
+  claim if draft.hem is some(hem) {
+    result.size == 1 and lists_treadles(result[0], "Hem treadling: ", [hem.odd, hem.even])
+  } else {
+    result.is_empty()
+  }
+
   hem = draft.hem else return []
-  ["Hem treadling: {counted_from_one([hem.odd, hem.even])}"]
+  [treadling_line("Hem treadling: ", [hem.odd, hem.even])]
 }
 
-fn treadling_line(treadles: [Size]) -> Text {
+fn treadling_line(label: Str, treadles: [Size]) -> Text {
   proved require treadles.size > 0, every treadle in treadles { treadle < max_treadles }
 
-  claim lists_treadles(result, treadles)
+  claim lists_treadles(result, label, treadles)
 
   words = counted_from_one(treadles)
   proof words_read_back(treadles.map(treadle => "{treadle + 1}"))
-  prove treadles_in("Treadling, bottom to top: {words}") == words.bytes.parts(' ')
-  "Treadling, bottom to top: {words}"
+  prove words_after(label, "{label}{words}") == words.bytes.parts(' ')
+  "{label}{words}"
 }
 
 proof fn words_read_back(words: [[u8]]) {
