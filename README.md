@@ -59,8 +59,9 @@ is. A number belongs to the limits that it was given under, so to keep a weave, 
 `find` gives its number under other limits, or says why it has none. The grid has to fill the
 repeat, so with `-r 4x4`, plain weave is typed as `x.x./.x.x/x.x./.x.x`, and `x./.x` is refused.
 
-The exit code is 1 if there's no such weave or it doesn't fit your set-up, and 2 for a mistake in
-the command line. It's 101 if the output can't be written, and 141 if its pipe is closed early.
+The exit code is 1 if there's no such weave, it doesn't fit your set-up or its hem can't be woven,
+and 2 for a mistake in the command line. It's 101 if the output can't be written, and 141 if its
+pipe is closed early.
 
 ## Weaving on the loom as it's set up
 
@@ -121,6 +122,35 @@ Treadling, bottom to top: 1 4 2 3
 `draw` and `find` say "without retying" if your threading could weave it with another tie-up, and
 otherwise "without rethreading".
 
+## A plain-weave hem
+
+Add `--hem` to `draw` for the two treadles of a plain-weave hem. Counting ends from 1 at the left
+edge, the first lifts just the odd ends, and the second just the even ends. A treadle that the plan
+already has is used, and any other is added after the rest, in the chart and in the words.
+
+    tmp/weaves draw 245 -r 4x4 -s 4 -t 6 -f 3 --hem    # 2/2 twill, whose page ends like this:
+
+```
+Threading, left to right: 1 2 3 4
+Treadle 1 lifts: 1 4
+Treadle 2 lifts: 3 4
+Treadle 3 lifts: 2 3
+Treadle 4 lifts: 1 2
+Treadle 5 lifts: 1 3
+Treadle 6 lifts: 2 4
+Treadling, bottom to top: 4 3 2 1
+Hem treadling: 5 6
+```
+
+The hem is no part of the weave. It isn't drawn in the cloth, and its join with the weave doesn't
+count as a float. `draw` prints no plan, and says why, if:
+
+- A shaft carries both an odd and an even end somewhere across the warp, as on a 1 2 3 threading.
+  Another `--threading` may keep them apart, as `123456` does.
+- You gave a `--tie-up` that lacks a hem treadle. Your tie-up is never changed, so add the treadle
+  to it yourself, as in `12/23/34/41/13/24`.
+- The weave and its hem together need more than your `--treadles`.
+
 ## What's proved
 
 For every repeat up to 5x5, all limits and any set-up:
@@ -132,17 +162,26 @@ For every repeat up to 5x5, all limits and any set-up:
 - **Your loom can weave it.** It needs no more shafts or treadles than the loom has.
 - **The plan is right.** Following the threading, tie-up and treadling that `draw` prints in words
   gives exactly the grid in the heading, across a warp of any width. The heading gives the plan's
-  shafts and treadles, which with no set-up are just those that the grid needs, and the grid's
-  longest float. The first two repeats each way of the drawn cloth show the grid, as does the whole
-  width of a longer threading, and the legend says rightly which cell is warp and which is weft.
+  shafts and treadles, which with no set-up or hem are just those that the grid needs, and the
+  grid's longest float. The first two repeats each way of the drawn cloth show the grid, as does the
+  whole width of a longer threading, and the legend says rightly which cell is warp and which is
+  weft.
 - **Your set-up is kept.** The plan in words has exactly your threading, and your treadles in your
   order if you gave a tie-up. No treadle lifts an empty shaft.
 - **What fits is offered, and nothing else.** With a set-up, a numbered weave is counted, listed,
   drawn and found exactly when some copy with the repeat's ends and picks can be woven across a warp
   of any width, on your threading and within your treadles, and with your tie-up if you gave one.
   The copy shown is the usual one if that fits, and otherwise the fitting one that sorts first.
+  With `--hem`, it's drawn only if the hem can be woven too.
 - **A set-up changes no number.** With one, a number stands for a copy of the weave that it stands
   for without one, and the total in the heading is the same.
+- **The hem is plain weave.** With `--hem`, the page's last line names two of the plan's treadles.
+  On the threading in words, across a warp of any width, the first lifts just the odd ends and the
+  second just the even ends. Without it, the page ends with the weave's treadling.
+- **A hem leaves the weave alone.** The number, the copy, the threading, the treadling and the
+  weave's own treadles are as they are without it. The plan still needs no more treadles than the
+  loom has, and adds none to a tie-up that you gave. A hem is refused only if no plan could have one
+  on those terms.
 - **Copies get one number.** `find` gives two grids the same number, or refuses both, if one is the
   other shifted, turned round or turned over. That includes an oblong grid typed on its side. No
   other grids share a number.
@@ -163,12 +202,16 @@ of a threading or a tie-up, if the value is accepted.
 ## What's only tested
 
 - Reading the command line: which option is which limit, the size of the repeat, which grids,
-  threadings and tie-ups are accepted, the help, and the messages for mistakes.
+  threadings and tie-ups are accepted, that only `draw` takes `--hem`, the help, and the messages
+  for mistakes.
 - The chart's threading, tie-up and treadling marks, its width, and the rest of the drawn cloth. The
   tests weave from the chart, and compare it with the plan in words, for every weave of six repeats
   up to 4x4, 5x3 and 3x5, for samples of the rest, and for every weave that fits five set-ups.
 - The order of a treadle's shafts, how new treadles are numbered, and that the first of two treadles
   tied alike is used.
+- That a hem uses a treadle that's already there even when the loom has one to spare, the order of
+  those that it adds, and the reason given for refusing one. These are compared with the model for
+  every weave under eleven choices of limits and set-up.
 - Laying the swatches out in rows, with each there once and in order.
 - The reason that a refusal gives. It's proved that `find` refuses just the grids that it should,
   but which reason it prints, and the threads and numbers in it, are only compared with a slow
