@@ -177,7 +177,8 @@ For every repeat up to 5x5, all limits and any set-up:
   for without one, and the total in the heading is the same.
 - **The hem is plain weave.** With `--hem`, the page's last line names two of the plan's treadles.
   On the threading in words, across a warp of any width, the first lifts just the odd ends and the
-  second just the even ends. Without it, the page ends with the weave's treadling.
+  second just the even ends. Neither lifts an empty shaft. Without `--hem`, the page ends with the
+  weave's treadling.
 - **A hem leaves the weave alone.** The number, the copy, the threading, the treadling and the
   weave's own treadles are as they are without it. The plan still needs no more treadles than the
   loom has, and adds none to a tie-up that you gave. A hem is refused only if no plan could have one
