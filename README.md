@@ -153,54 +153,58 @@ count as a float. `draw` prints no plan, and says why, if:
 
 ## What's proved
 
-For every repeat up to 5x5, all limits and any set-up:
+These hold for every repeat up to 5x5, all limits and any set-up. A *copy* of a weave is the same
+cloth shifted, turned round or turned over. The *plan* is the threading, tie-up and treadling that
+`draw` prints in words, under the chart.
 
 - **The cloth is sound.** In a weave that's offered, no set of threads can lift free of the rest.
   That holds for a piece of any size, from one repeat up.
 - **Its floats are short.** No thread passes unbound for longer than the limit, even across the
   edges of the repeat.
 - **Your loom can weave it.** It needs no more shafts or treadles than the loom has.
-- **The plan is right.** Following the threading, tie-up and treadling that `draw` prints in words
-  gives exactly the grid in the heading, across a warp of any width. The heading gives the plan's
-  shafts and treadles, which with no set-up or hem are just those that the grid needs, and the
-  grid's longest float. The first two repeats each way of the drawn cloth show the grid, as does the
-  whole width of a longer threading, and the legend says rightly which cell is warp and which is
-  weft.
-- **Your set-up is kept.** The plan in words has exactly your threading, and your treadles in your
-  order if you gave a tie-up. No treadle lifts an empty shaft.
-- **What fits is offered, and nothing else.** With a set-up, a numbered weave is counted, listed,
-  drawn and found exactly when some copy with the repeat's ends and picks can be woven across a warp
-  of any width, on your threading and within your treadles, and with your tie-up if you gave one.
-  The copy shown is the usual one if that fits, and otherwise the fitting one that sorts first.
-  With `--hem`, it's drawn only if the hem can be woven too.
-- **A set-up changes no number.** With one, a number stands for a copy of the weave that it stands
-  for without one, and the total in the heading is the same.
+- **The plan is right.** Following it gives exactly the grid in the heading, across a warp of any
+  width.
+- **The heading is right.** It gives the grid's longest float, and the plan's shafts and treadles.
+  With no set-up or hem, those are just the ones that the grid needs.
+- **The drawn cloth shows the grid,** for its first two repeats each way, and across the whole of a
+  longer threading. The legend says rightly which cell is warp and which is weft.
+- **Your set-up is kept.** The plan has exactly your threading, and your treadles in your order if
+  you gave a tie-up. No treadle lifts an empty shaft.
+- **What fits is offered, and nothing else.** A numbered weave fits if some copy with the repeat's
+  ends and picks can be woven on your set-up, within your treadles, across a warp of any width.
+  `count`, `draw` and `find` offer just those weaves, though `draw --hem` also needs a hem that can
+  be woven. The copy shown is the usual one if that fits, and otherwise the fitting one whose
+  written grid sorts first.
+- **A set-up changes no number.** A number stands for the same weave with or without one, and the
+  total in the heading is the same.
 - **The hem is plain weave.** With `--hem`, the page's last line names two of the plan's treadles.
-  On the threading in words, across a warp of any width, the first lifts just the odd ends and the
+  On the plan's threading, across a warp of any width, the first lifts just the odd ends and the
   second just the even ends. Neither lifts an empty shaft. Without `--hem`, the page ends with the
   weave's treadling.
 - **A hem leaves the weave alone.** The number, the copy, the threading, the treadling and the
   weave's own treadles are as they are without it. The plan still needs no more treadles than the
-  loom has, and adds none to a tie-up that you gave. A hem is refused only if no plan could have one
-  on those terms.
-- **Copies get one number.** `find` gives two grids the same number, or refuses both, if one is the
-  other shifted, turned round or turned over. That includes an oblong grid typed on its side. No
-  other grids share a number.
-- **Nothing is left out or counted twice.** With no set-up, `find` gives a number exactly when some
-  copy of the grid is sound and within the limits, and the weave with that number is a copy of the
-  grid. That copy has to have exactly the ends and picks of the repeat. The numbers run from 1 to
-  what `count` then prints, and no two are copies of one weave.
-- **The commands agree.** `find` gives a drawn weave the number that it was drawn under, and each
-  swatch that `list` makes is labeled with its weave's number and shows that weave.
+  loom has, and adds none to a tie-up that you gave. A hem is refused only if it can't be added to
+  that very plan on those terms. Another copy or threading might still allow one.
+- **Copies get one number.** `find` gives two copies the same number, or refuses both. That includes
+  an oblong grid typed on its side. No other grids share a number.
+- **Nothing is left out or counted twice.** With no set-up, `find` gives a grid a number exactly
+  when some copy of it has the repeat's ends and picks, is sound and is within the limits. The weave
+  with that number is a copy of the grid. The numbers run from 1 to what `count` then prints, and no
+  two are copies of one weave.
+- **The commands agree.** `find` gives a drawn weave the number that it was drawn under. `list`
+  starts from just the weaves that are counted, and each swatch that it makes has its weave's number
+  and shows that weave. That every swatch is then printed, whole and once, is only tested.
 - **There's always an answer.** No command line crashes the program, unless memory runs out or the
-  output can't be written. Listing the weaves and working out the answer or the refusal always end.
-  An answer is printed with exit code 0, and a refusal is reported with exit code 1.
+  output can't be written. Once the options are accepted, the program always finishes working out
+  its answer. It prints that with exit code 0, or refuses with exit code 1.
 
 Apart from the one about crashes, the proofs start from the options as they were parsed, and stop at
-the text that's handed over to be printed. They include reading a grid's `x` and `.`, and the digits
-of a threading or a tie-up, if the value is accepted.
+the text that's handed over to be printed. They do cover reading a grid's `x` and `.`, and the
+digits of a threading or a tie-up, if the value is accepted.
 
 ## What's only tested
+
+The *model* below is a slow, separate version of the rules, which shares no code with the program.
 
 - Reading the command line: which option is which limit, the size of the repeat, which grids,
   threadings and tie-ups are accepted, that only `draw` takes `--hem`, the help, and the messages
@@ -211,17 +215,17 @@ of a threading or a tie-up, if the value is accepted.
 - The order of a treadle's shafts, how new treadles are numbered, and that the first of two treadles
   tied alike is used.
 - That a hem uses a treadle that's already there even when the loom has one to spare, the order of
-  those that it adds, and the reason given for refusing one. These are compared with the model for
+  those that it adds, and the reason given for refusing a hem. These are compared with the model for
   every weave under eleven choices of limits and set-up.
-- Laying the swatches out in rows, with each there once and in order.
+- Laying the swatches out in rows, in order, and what `list` says when there are none.
 - The reason that a refusal gives. It's proved that `find` refuses just the grids that it should,
-  but which reason it prints, and the threads and numbers in it, are only compared with a slow
+  but which reason it prints, and the threads and numbers in it, are only compared with the
   model. That's done for every grid of some repeats up to 4x3 and 5x2, typed both ways round. The
   message's "retying" or "rethreading" is compared with the model on those five set-ups.
 - Speed and memory aren't proved. The scripts in test/ run the built program on the largest repeat.
 
-The counts for smaller repeats are also compared with the model, which shares no code with the
-program. The counts in those scripts were checked against separate programs.
+The counts for smaller repeats are also compared with the model. The counts in those scripts were
+checked against separate programs.
 
 ## What's checked at run time
 
