@@ -36,3 +36,38 @@ Each of these follows NOTES.md, but could cost the weaver a hem or some work.
    - With `-t 4 --threading 1234`, 28 are refused although a copy would fit with its hem. Weave 41
      "needs 5 treadles", but its copy `...x/..xx/.x.x/x.x.` has both hem picks among its four. She
      gets such a copy only by working out its `--tie-up` herself.
+
+## 2027-01-08, at e55766f (a second look at the same code)
+
+**No bug found.** I looked where the review above didn't.
+
+### What I tried
+- Looms built from a known cloth: 971 random sound grids up to 5x5, each on a scrambled threading of
+  up to 24 ends and nine shafts, with ten treadles. `find` and `draw --hem` accepted every one.
+  Weaving from the chart's marks alone gave that cloth and a plain hem, also where treadle 10 is used.
+- The same loom written another way, for 248 of those: the threading rotated, reversed or typed
+  twice, the shafts renumbered, and the treadles reordered. `list` offered the same numbers each
+  time, and taking a treadle away never added one.
+- All 89,434 swatches of the largest `list`, read back. Each is whole, in order, under its own number
+  and sound, and no two are copies. Their copies add up to 17,564,070 grids, which is the number of
+  sound 5x5 grids by a counting formula that visits no grid.
+- Each oblong from 2x3 to 4x5 has the same count as its sideways form with `-s` and `-t` exchanged.
+- Every command in README.md, as written, on a fresh clone. Options before the command, joined to
+  their values or after `--`, and slips such as `-threading`, `4X4` and a tie-up typed with spaces.
+- Output to a terminal, a non-blocking pipe and a reader that waits a minute, with a stop and resume,
+  and in other locales: always the same bytes. A file cut short by a size limit gives a message and
+  exit 101. Ctrl-C stops the largest `list` at once.
+
+### For the owner to decide
+The four questions above still stand, and this one bears on the first.
+
+5. **Adding the hem's treadles to `--tie-up`, as README.md and NOTES.md advise, can change the copy
+   that's drawn and its treadling.** Neither says so. With `-r 4x4 -s 4 -t 6 -f 2 --threading 1234`:
+   - `draw 3 --tie-up 12/23/34/41` is `..xx/.xx./x..x/xx..`, treadled 1 4 2 3. Its hem is refused.
+   - `draw 3 --tie-up 12/23/34/41/13/24 --hem` is `.x.x/..xx/x.x./xx..`, treadled 1 5 3 6. That's the
+     same weave turned, so it lies another way on the warp.
+
+   It's no bug, since the new tie-up makes the change and `--hem` doesn't. But she only wanted a hem,
+   and the hem's ticket asks that the copy and the treadling stay. With `-t 6 -f 3` and
+   `12/23/34/41/13`, adding `24` changes the copy or the treadling of 8 of the 17 weaves. Letting
+   `--hem` add to a given tie-up would avoid this.
