@@ -676,6 +676,24 @@ test "draw says why a hem can't be woven" with scenarios {
   })
 }
 
+test "a hem that needs too many treadles says how many, and for which copy, even on a tie-up"
+    with scenarios {
+  twill = "x..x/..xx/.xx./xx.."
+  with_tool(() => {
+    for (number, treadles, tie_up, copy_drawn, needed) in [
+      (245, 4, "--tie-up 12/23/34/41", twill, 6),
+      (245, 5, "--tie-up 12/23/34/41/123", twill, 6),
+      (41, 4, "", ".xxx/x.x./.x../x...", 5),
+    ] {
+      expect_refusal(
+        "draw {number} -r 4x4 -s 4 -t {treadles} -f 3 --threading 1234 {tie_up} --hem",
+        1,
+        "the hem can't be woven with {copy_drawn} as it's drawn: together they need {needed} treadles, and the limit is {treadles}",
+      )
+    }
+  })
+}
+
 test "draw makes its usual refusals before it looks for a hem" with scenarios {
   loom = "-r 4x4 -s 4 -t 6 -f 3 --hem"
   with_tool(() => {
