@@ -25,6 +25,24 @@ pub spec fn adds_hem(plan: Draft, draft: Draft, treadles: Int, keeps_tie_up: Boo
     and if keeps_tie_up { plan.treadles() == draft.treadles() }
 }
 
+// The plan weaves the draft's picks and a hem on the same threading, with any tie-up at all.
+spec fn reties_for_hem(plan: Draft, draft: Draft) -> Bool {
+  plan.hem is not none
+    and plan.has_plain_hem()
+    and draft.is_complete()
+    and plan.shafts == draft.shafts
+    and plan.threading == draft.threading
+    and plan.treadling.size == draft.treadling.size
+    and every pick, treadle in draft.treadling {
+      plan.tie_up[plan.treadling[pick]] == draft.tie_up[treadle]
+    }
+}
+
+// This many treadles can be tied so that they weave both the draft's picks and a hem.
+spec fn has_room_for_hem(draft: Draft, treadles: Int) -> Bool {
+  any plan: Draft { reties_for_hem(plan, draft) and plan.treadles() <= treadles }
+}
+
 // The same draft with a hem, on a loom that has `treadles` treadles.
 pub fn hemmed(draft: Draft, treadles: Int, keeps_tie_up: Bool) -> Draft {
   proved require draft.is_complete()
@@ -42,6 +60,14 @@ pub fn hemmed(draft: Draft, treadles: Int, keeps_tie_up: Bool) -> Draft {
       and every added in draft.treadles()..result.treadles() {
         added == hem.odd or added == hem.even
       }
+  }
+
+  // She's told to retie only if that would work, and otherwise the fewest treadles that would.
+  claim if fails Refusal.not_tied(_) { has_room_for_hem(draft, treadles) }
+  claim if fails Refusal.too_few_treadles(needed) {
+    needed > treadles
+      and has_room_for_hem(draft, needed)
+      and not has_room_for_hem(draft, needed - 1)
   }
 
   odd_shafts = shafts_of(draft, :odd)

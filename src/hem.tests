@@ -52,17 +52,22 @@ test "a hem adds nothing to a tie-up that has to be kept, even with treadles to 
 test "the hem on every threading of up to six ends and four shafts is the model's" {
   set_time_limit(120s)
   ends = each(1..=6)
-  (tie_up, treadles, is_given) = each(("1/2", 3, false), ("12/2/2", 5, false), ("1/2/13", 5, true))
+  (tie_up, treadles, is_given) =
+    each(("1/2", 3, false), ("12/2/2", 5, false), ("1/2/13", 5, true), ("1/2/13", 3, true))
   for digits in 0..1 << (2 * ends) {
     threading = List.filled_by(ends, end => "{1 + ((digits >> (2 * end)) & 3)}").join("")
     if not tie_up.bytes.all(shaft => shaft == '/' or threading.has(shaft)) { continue }
 
     draft = draft_of(threading, tie_up)
-    expected = model.setup(threading, tie_up).hemmed(treadles, is_given) catch reason {
+    setup = model.setup(threading, tie_up)
+    cloth =
+      draft.treadling.map(treadle => setup.threading.map(shaft => setup.tie_up[treadle].has(shaft)))
+    expected = setup.hemmed(cloth, treadles, is_given) catch reason {
       match reason {
         :shared_shaft => expect hemmed(draft, treadles, is_given) fails :shared_shaft(_)
         :not_tied => expect hemmed(draft, treadles, is_given) fails :not_tied(_)
-        :too_few_treadles => expect hemmed(draft, treadles, is_given) fails :too_few_treadles(_)
+        :too_few_treadles(needed) =>
+          expect hemmed(draft, treadles, is_given) fails Refusal.too_few_treadles(needed)
       }
 
       continue

@@ -751,6 +751,34 @@ fn chart_on(page: Str) -> Chart {
   printed.chart(sections[1], sections[2])
 }
 
+// `command` is a draw without --hem.
+fn expect_the_models_hem(command: Str, treadles: Int) {
+  usual = run_command(command)
+  run = run_command("{command} --hem")
+  if usual.exit_code != 0 {
+    expect run == usual
+    return
+  }
+
+  plan = plan_on(usual.stdout)
+  cloth = printed.grid_on(usual.stdout)
+  modeled = model.Setup { threading: plan.threading, tie_up: plan.tie_up }
+  expected = modeled.hemmed(cloth, treadles, is_given: command.contains("--tie-up")) catch reason {
+    why: Text = match reason {
+      :shared_shaft => "both an odd and an even end"
+      :not_tied => "without retying"
+      :too_few_treadles(needed) => "with {model.written(cloth)} as it's drawn: together they need {needed} treadles, and the limit is {treadles}\n"
+    }
+
+    expect run.exit_code == 1 and run.stdout.is_empty()
+    expect run.stderr.starts_with("weaves: the hem can't be woven") and run.stderr.contains(why)
+    return
+  }
+
+  expect run == CommandResult { stdout: run.stdout }
+  expect_hemmed_page(run.stdout, usual.stdout, expected)
+}
+
 test "every weave gets the model's hem, or is refused for the model's reason" with scenarios {
   set_time_limit(120s)
   (limits, treadles, setup) = each(
@@ -769,30 +797,33 @@ test "every weave gets the model's hem, or is refused for the model's reason" wi
   loom = "{limits} -s 9 -t {treadles}"
   with_tool(() => {
     for number in 1..=printed.number_in(output_of("count {loom}").trim()) {
-      command = "draw {number} {loom} {setup}"
-      usual = run_command(command)
-      run = run_command("{command} --hem")
-      if usual.exit_code != 0 {
-        expect run == usual
-        continue
+      expect_the_models_hem("draw {number} {loom} {setup}", treadles)
+    }
+  })
+}
+
+// Each tie-up has the weave's own treadles, and may have one more: a hem's, an unused one, or one
+// that's tied like another. The loom has from none to two to spare.
+test "on a tie-up made for it, every weave gets the model's hem or the model's reason"
+    with scenarios {
+  set_time_limit(120s)
+  (repeat, threading, others) = each(
+    ("4x3", "1234", ["", "/31", "/24", "/1234", "/12"]),
+    ("4x2", "65127512", ["", "/761", "/52", "/16", "/5"]),
+    ("3x3", "123456", ["", "/135", "/246", "/1", "/14"]),
+  )
+  spare = each(0..=2)
+  limits = "-r {repeat} -s 9 -f 3"
+  with_tool(() => {
+    for swatch in printed.swatches(output_of("list {limits} -t 3 --threading {threading}")) {
+      page = output_of("draw {swatch.number} {limits} -t 3 --threading {threading}")
+      own = plan_on(page).tie_up.map(tied => tied.map(shaft => "{shaft}").join("")).join("/")
+      for other in others {
+        treadles = 1 + "{own}{other}".count("/") + spare
+        loom = "{limits} -t {treadles} --threading {threading} --tie-up {own}{other}"
+        number = output_of("find {model.written(printed.grid_on(page))} {loom}")
+        expect_the_models_hem("draw {number.trim()} {loom}", treadles)
       }
-
-      plan = plan_on(usual.stdout)
-      modeled = model.Setup { threading: plan.threading, tie_up: plan.tie_up }
-      expected = modeled.hemmed(treadles, is_given: setup.contains("--tie-up")) catch reason {
-        why = match reason {
-          :shared_shaft => "both an odd and an even end"
-          :not_tied => "without retying"
-          :too_few_treadles => "the limit is {treadles}"
-        }
-
-        expect run.exit_code == 1 and run.stdout.is_empty()
-        expect run.stderr.starts_with("weaves: the hem can't be woven") and run.stderr.contains(why)
-        continue
-      }
-
-      expect run == CommandResult { stdout: run.stdout }
-      expect_hemmed_page(run.stdout, usual.stdout, expected)
     }
   })
 }

@@ -179,11 +179,11 @@ pub fn setup(threading: Str, tie_up: Str) -> Setup {
 // A set-up's treadles with those of a hem, and which two they are, counted from 1.
 pub data Hemmed { tie_up: List<List<Int>>, hem: List<Int> }
 
-pub type NoHem = shared_shaft | not_tied | too_few_treadles
+pub type NoHem = shared_shaft | not_tied | too_few_treadles(Int)
 
-// Adds a hem to a plan that has this threading and tie-up. `is_given` says that the tie-up is the
-// weaver's own.
-pub fn Setup.hemmed(self, treadles: Int, is_given: Bool) -> Hemmed {
+// Adds a hem to a plan that weaves the cloth on this threading and tie-up. `is_given` says that the
+// tie-up is the weaver's own.
+pub fn Setup.hemmed(self, cloth: Cloth, treadles: Int, is_given: Bool) -> Hemmed {
   var tie_up = @tie_up.map(shafts => shafts.sorted()), hem = List<Int>()
   for pick in parsed("x./.x") {
     shafts = @shafts_to_lift(pick) else fail NoHem.shared_shaft
@@ -191,7 +191,9 @@ pub fn Setup.hemmed(self, treadles: Int, is_given: Bool) -> Hemmed {
     hem.push(1 + (tie_up.find(shafts) else panic("it's there by now")))
   }
 
+  width = 2 * cloth[0].size
+  needed = count_distinct(tiled(cloth, width, cloth.size) + tiled(parsed("x./.x"), width, 2))
+  if needed > treadles { fail NoHem.too_few_treadles(needed) }
   if is_given and tie_up.size > @tie_up.size { fail NoHem.not_tied }
-  if tie_up.size > treadles { fail NoHem.too_few_treadles }
   Hemmed { tie_up, hem }
 }
