@@ -22,6 +22,7 @@
 10. The two hem treadles make plain weave across the whole warp, on the threading that's printed.
 11. Asking for a hem never changes the weave's number, the copy that's drawn, its threading or its
     own treadling.
+12. I'm told to retie for a hem only when the weave as drawn and its hem fit my treadles together.
 
 ## Other rules
 - A turn is any turn of real cloth: a half turn, a quarter turn (warp becomes weft), or over to its
@@ -66,5 +67,6 @@ With `--hem`, which only `draw` takes:
 - The hem isn't drawn in the cloth, and its join with the weave doesn't count as a float.
 - `draw` makes its usual refusals first. Then it refuses the hem, for the first of these reasons:
   a shaft carries both an odd and an even end, as one always does if the threading's length is odd;
-  my tie-up lacks a hem pick (rule 7); or the plan would need more than my treadles (rule 3).
+  the copy that's drawn and its hem have more different picks between them than I have treadles
+  (rule 3); or my tie-up lacks a hem pick (rule 7).
 - No other copy or threading is tried for a hem that's refused, even if one would allow it.

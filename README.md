@@ -143,13 +143,16 @@ Hem treadling: 5 6
 ```
 
 The hem is no part of the weave. It isn't drawn in the cloth, and its join with the weave doesn't
-count as a float. `draw` prints no plan, and says why, if:
+count as a float. If it can't be woven, `draw` prints no plan, and gives the first of these reasons
+that applies:
 
 - A shaft carries both an odd and an even end somewhere across the warp, as on a 1 2 3 threading.
   Another `--threading` may keep them apart, as `123456` does.
+- The weave as it's drawn and its hem have more different picks between them than your `--treadles`.
+  A treadle of yours that neither uses doesn't count. The message names the copy, since another copy
+  may need fewer.
 - You gave a `--tie-up` that lacks a hem treadle. Your tie-up is never changed, so add the treadle
   to it yourself, as in `12/23/34/41/13/24`.
-- The weave and its hem together need more than your `--treadles`.
 
 ## What's proved
 

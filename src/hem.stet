@@ -1,6 +1,8 @@
 // Finds the two treadles of a plain-weave hem in a draft, and adds those that it lacks.
 import ./draft { Draft, Hem }
 
+part proofs/hem
+
 // A hem pick lifts every other end. The weaver counts ends from 1, so the odd ones begin at
 // place 0.
 pub table Pick | first_end: Size {
@@ -10,8 +12,8 @@ pub table Pick | first_end: Size {
 
 pub type Refusal =
   | shared_shaft(Size)      // This shaft carries both an odd and an even end.
+  | too_few_treadles(Size)  // The weave and its hem need this many, however they're tied.
   | not_tied(Pick)          // The tie-up has to be kept, and has no treadle for this pick.
-  | too_few_treadles(Size)  // The weave and its hem need this many.
 
 // The plan is the draft with a hem. Nothing else differs, but for any treadles after the draft's.
 pub spec fn adds_hem(plan: Draft, draft: Draft, treadles: Int, keeps_tie_up: Bool) -> Bool {
@@ -87,17 +89,40 @@ pub fn hemmed(draft: Draft, treadles: Int, keeps_tie_up: Bool) -> Draft {
     if odd_shafts[shaft] and even_shafts[shaft] { fail Refusal.shared_shaft(shaft) }
   }
 
-  if keeps_tie_up {
-    if not draft.tie_up.has(odd_shafts) { fail Refusal.not_tied(:odd) }
-    if not draft.tie_up.has(even_shafts) { fail Refusal.not_tied(:even) }
-  }
-
   var tie_up = draft.tie_up
   odd = find_or_add(edit tie_up, odd_shafts)
   even = find_or_add(edit tie_up, even_shafts)
-  if tie_up.size > treadles { fail Refusal.too_few_treadles(tie_up.size) }
+  if tie_up.size > treadles or (keeps_tie_up and tie_up.size > draft.treadles()) {
+    // Retying frees any treadle that's unused, or that's tied like another.
+    picks = different_picks(draft, odd_shafts, even_shafts)
+    proof each_pick_takes_one_treadle(picks, draft, odd_shafts, even_shafts)
+    if picks.size > treadles { fail Refusal.too_few_treadles(picks.size) }
+    fail Refusal.not_tied(if odd < draft.treadles() { :even } else { :odd })
+  }
 
   Draft { ..draft, tie_up, hem: Hem { odd, even } }
+}
+
+// These are the lifts of the draft's picks and of the hem's two, once each.
+spec fn lists_each_pick(picks: [List<Bool>], draft: Draft, odd: [Bool], even: [Bool]) -> Bool {
+  draft.is_complete()
+    and picks.all_distinct(lifts => lifts)
+    and picks.has(odd)
+    and picks.has(even)
+    and (every treadle in draft.treadling { picks.has(draft.tie_up[treadle]) })
+    and every lifts in picks {
+      lifts == odd
+        or lifts == even
+        or any treadle in draft.treadling { lifts == draft.tie_up[treadle] }
+    }
+}
+
+fn different_picks(draft: Draft, odd: List<Bool>, even: List<Bool>) -> List<List<Bool>> {
+  proved require draft.is_complete()
+
+  claim lists_each_pick(result, draft, odd, even)
+
+  Set.of(draft.treadling.map(treadle => draft.tie_up[treadle]) + [odd, even]).keys()
 }
 
 // For each shaft, whether it carries one of the pick's ends. That takes the threading twice

@@ -42,6 +42,12 @@ test "a hem takes no more treadles than the loom has" {
   expect hemmed(draft, needed - 1, keeps_tie_up: false) fails Refusal.too_few_treadles(needed)
 }
 
+test "a treadle that's unused, or tied like another, isn't one that a hem needs" {
+  draft = draft_of("1234", each("12/34/123", "12/34/21"))
+  expect hemmed(draft, treadles: 3, keeps_tie_up: true) fails Refusal.too_few_treadles(4)
+  expect hemmed(draft, treadles: 4, keeps_tie_up: true) fails :not_tied(_)
+}
+
 test "a hem adds nothing to a tie-up that has to be kept, even with treadles to spare" {
   (tie_up, pick) = each(("12/34", Pick.odd), ("12/24", Pick.odd), ("13/34", Pick.even))
   expect hemmed(draft_of("1234", tie_up), treadles: 10, keeps_tie_up: true) fails Refusal.not_tied(

@@ -92,17 +92,17 @@ pub fn draft_for(offer: Offer, grid: Grid, has_hem: Bool) -> Draft {
 
   treadles = offer.catalog.limits.treadles
   hemmed(draft, treadles, keeps_tie_up: offer.loom?.setup.tie_up is not none) catch refusal {
-    fail NoWeave { reason: why_no_hem(refusal, treadles) }
+    fail NoWeave { reason: why_no_hem(refusal, grid, treadles) }
   }
 }
 
-fn why_no_hem(refusal: Refusal, treadles: Int) -> Text {
+fn why_no_hem(refusal: Refusal, grid: Grid, treadles: Int) -> Text {
   match refusal {
     :shared_shaft(shaft) =>
       "the hem can't be woven: shaft {shaft + 1} carries both an odd and an even end"
+    :too_few_treadles(needed) => "the hem can't be woven with {grid} as it's drawn: together they need {needed} treadles, and the limit is {treadles}"
     :not_tied(pick) =>
       "the hem can't be woven without retying: no treadle lifts just the {pick.name} ends"
-    :too_few_treadles(needed) => "the hem can't be woven: with it the plan needs {needed} treadles, and the limit is {treadles}"
   }
 }
 

@@ -661,7 +661,10 @@ test "draw says why a hem can't be woven" with scenarios {
   with_tool(() => {
     for (command, why) in [
       ("draw 2 -r 3x3 -s 4 -t 6 -f 3", ": shaft 1 carries both an odd and an even end"),
-      ("draw 4 {tweed_loom}", ": with it the plan needs 6 treadles, and the limit is 4"),
+      (
+        "draw 4 {tweed_loom}",
+        " with x..x/..xx/.xx./xx.. as it's drawn: together they need 6 treadles, and the limit is 4",
+      ),
       (
         "{twill} --threading 1234 --tie-up 12/23/34/41",
         " without retying: no treadle lifts just the odd ends",

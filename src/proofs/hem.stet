@@ -1,0 +1,68 @@
+// The fewest treadles that can weave a draft and its hem is one for each different pick.
+part of hem
+
+proof fn each_pick_takes_one_treadle(
+  picks: List<List<Bool>>,
+  draft: Draft,
+  odd: [Bool],
+  even: [Bool],
+) {
+  require draft.alternates(odd, 0), draft.alternates(even, 1)
+  require lists_each_pick(picks, draft, odd, even), picks.size <= Size.max_items()
+
+  claim any plan: Draft {
+    reties_for_hem(plan, draft) and plan.treadles() == picks.size
+  }
+
+  claim every plan: Draft {
+    if reties_for_hem(plan, draft) { picks.size <= plan.treadles() }
+  }
+
+  hem = Hem { odd: picks.find(odd) else 0, even: picks.find(even) else 0 }
+  treadling = draft.treadling.map(treadle => picks.find(draft.tie_up[treadle]) else 0)
+  retied = Draft { ..draft, tie_up: picks, treadling, hem }
+  prove picks[hem.odd] == odd and picks[hem.even] == even
+  prove every lifts in picks { lifts.size == draft.shafts }
+  prove retied.is_complete()
+  prove retied.has_plain_hem()
+  prove reties_for_hem(retied, draft)
+
+  prove every plan: Draft {
+    if reties_for_hem(plan, draft) { picks.size <= plan.treadles() }
+  } by {
+    each_pick_needs_a_treadle(plan, picks, draft, odd, even)
+  }
+}
+
+proof fn each_pick_needs_a_treadle(
+  plan: Draft,
+  picks: [List<Bool>],
+  draft: Draft,
+  odd: [Bool],
+  even: [Bool],
+) {
+  require draft.alternates(odd, 0), draft.alternates(even, 1)
+  require lists_each_pick(picks, draft, odd, even), reties_for_hem(plan, draft)
+
+  claim picks.size <= plan.treadles()
+
+  if plan.hem is some(hem) {
+    hem_lifts_are_alike(draft, 0, plan.tie_up[hem.odd], odd)
+    hem_lifts_are_alike(draft, 1, plan.tie_up[hem.even], even)
+  }
+
+  prove every lifts in picks { plan.tie_up.has(lifts) }
+  pigeonhole_in_range(picks, lifts => plan.tie_up.find(lifts) else 0, 0, plan.treadles())
+}
+
+proof fn hem_lifts_are_alike(draft: Draft, first: Int, a: [Bool], b: [Bool]) {
+  require draft.alternates(a, first), draft.alternates(b, first)
+
+  claim a == b
+
+  prove every end in 0..draft.threading.size {
+    a[draft.threading[end]] == b[draft.threading[end]]
+  } by {
+    prove end % draft.threading.size == end
+  }
+}
