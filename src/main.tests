@@ -697,6 +697,26 @@ test "a hem that needs too many treadles says how many, and for which copy, even
   })
 }
 
+test "a hem that needs retying says what to tie, in rising order and with no empty shaft"
+    with scenarios {
+  with_tool(() => {
+    for (command, lifts) in [
+      (
+        "draw 3 -s 4 -t 6 -f 2 --threading 1234 --tie-up 12/23/34/41",
+        "1 3, and one that lifts 2 4",
+      ),
+      ("draw 245 -s 4 -t 6 -f 3 --threading 1234 --tie-up 12/23/34/41/24", "1 3"),
+      ("draw 247 -s 8 -t 4 -f 3 --threading 6512 --tie-up 56/12/61/125", "2 5"),
+    ] {
+      expect_refusal(
+        "{command} -r 4x4 --hem",
+        1,
+        "the hem can't be woven without retying: it needs a treadle that lifts {lifts}",
+      )
+    }
+  })
+}
+
 test "draw makes its usual refusals before it looks for a hem" with scenarios {
   loom = "-r 4x4 -s 4 -t 6 -f 3 --hem"
   with_tool(() => {
