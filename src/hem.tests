@@ -71,7 +71,7 @@ test "the hem on every threading of up to six ends and four shafts is the model'
     expected = setup.hemmed(cloth, treadles, is_given) catch reason {
       match reason {
         :shared_shaft => expect hemmed(draft, treadles, is_given) fails :shared_shaft(_)
-        :not_tied => expect hemmed(draft, treadles, is_given) fails :not_tied(_)
+        :not_tied(_) => expect hemmed(draft, treadles, is_given) fails :not_tied(_)
         :too_few_treadles(needed) =>
           expect hemmed(draft, treadles, is_given) fails Refusal.too_few_treadles(needed)
       }

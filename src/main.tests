@@ -789,7 +789,10 @@ fn expect_the_models_hem(command: Str, treadles: Int) {
   expected = modeled.hemmed(cloth, treadles, is_given: command.contains("--tie-up")) catch reason {
     why: Text = match reason {
       :shared_shaft => "both an odd and an even end"
-      :not_tied => "without retying"
+      :not_tied(missing) => {
+        lifts = missing.map(tied => "that lifts {tied.map(shaft => "{shaft}").join(" ")}")
+        "without retying: it needs a treadle {lifts.join(", and one ")}\n"
+      }
       :too_few_treadles(needed) => "with {model.written(cloth)} as it's drawn: together they need {needed} treadles, and the limit is {treadles}\n"
     }
 

@@ -179,7 +179,10 @@ pub fn setup(threading: Str, tie_up: Str) -> Setup {
 // A set-up's treadles with those of a hem, and which two they are, counted from 1.
 pub data Hemmed { tie_up: List<List<Int>>, hem: List<Int> }
 
-pub type NoHem = shared_shaft | not_tied | too_few_treadles(Int)
+pub type NoHem =
+  | shared_shaft
+  | too_few_treadles(Int)      // how many are needed
+  | not_tied(List<List<Int>>)  // the shafts of each treadle that's missing
 
 // Adds a hem to a plan that weaves the cloth on this threading and tie-up. `is_given` says that the
 // tie-up is the weaver's own.
@@ -194,6 +197,6 @@ pub fn Setup.hemmed(self, cloth: Cloth, treadles: Int, is_given: Bool) -> Hemmed
   width = 2 * cloth[0].size
   needed = count_distinct(tiled(cloth, width, cloth.size) + tiled(parsed("x./.x"), width, 2))
   if needed > treadles { fail NoHem.too_few_treadles(needed) }
-  if is_given and tie_up.size > @tie_up.size { fail NoHem.not_tied }
+  if is_given and tie_up.size > @tie_up.size { fail NoHem.not_tied(tie_up[@tie_up.size..]) }
   Hemmed { tie_up, hem }
 }
