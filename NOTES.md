@@ -1,10 +1,7 @@
 # Notes
 
 ## Open questions
-- May `--hem` add a treadle to a tie-up that I gave, if the loom has one to spare? The hem's ticket
-  says to add any treadle that's missing, but rule 7 says that a plan never changes my tie-up, and
-  tying another treadle does. So for now the hem is refused: it can't be woven "without retying".
-  To get it, add its treadles to `--tie-up`.
+None.
 
 ## Rules that must always hold
 1. No weave that I'm offered falls apart: no set of threads can lift free of the rest.
@@ -23,6 +20,8 @@
 11. Asking for a hem never changes the weave's number, the copy that's drawn, its threading or its
     own treadling.
 12. I'm told to retie for a hem only when the weave as drawn and its hem fit my treadles together.
+13. The treadles that I'm told to tie are just those that my tie-up lacks for plain weave across the
+    whole warp.
 
 ## Other rules
 - A turn is any turn of real cloth: a half turn, a quarter turn (warp becomes weft), or over to its
@@ -62,11 +61,13 @@ With `--hem`, which only `draw` takes:
   second just the even ends.
 - A hem pick uses the first treadle of the plan that lifts exactly its shafts. If there's none, one
   is added after the others, the odd ends' first. It lifts no empty shaft, and is shown and counted
-  like any other.
+  like any other. None is added to a tie-up that I gave, even with treadles to spare (rule 7).
 - The page's last line gives the odd ends' treadle, and then the even ends'.
 - The hem isn't drawn in the cloth, and its join with the weave doesn't count as a float.
 - `draw` makes its usual refusals first. Then it refuses the hem, for the first of these reasons:
   a shaft carries both an odd and an even end, as one always does if the threading's length is odd;
   the copy that's drawn and its hem have more different picks between them than I have treadles
   (rule 3); or my tie-up lacks a hem pick (rule 7).
+- The treadles that I'm told to tie are named with the odd ends' first, each with its shafts in
+  rising order and no empty shaft.
 - No other copy or threading is tried for a hem that's refused, even if one would allow it.

@@ -151,8 +151,17 @@ that applies:
 - The weave as it's drawn and its hem have more different picks between them than your `--treadles`.
   A treadle of yours that neither uses doesn't count. The message names the copy, since another copy
   may need fewer.
-- You gave a `--tie-up` that lacks a hem treadle. Your tie-up is never changed, so add the treadle
-  to it yourself, as in `12/23/34/41/13/24`.
+- You gave a `--tie-up` that lacks a hem treadle. Your tie-up is never changed, even with treadles
+  to spare, so the message says what to tie:
+
+      weaves: the hem can't be woven without retying: it needs a treadle that lifts 1 3, and one that lifts 2 4
+
+  Keep the plan that `draw` prints without `--hem`, and tie these on treadles that its treadling
+  doesn't use. If two are named, the odd ends' comes first.
+
+**Another `--tie-up` may draw another copy of the weave,** with another treadling, even if you only
+add the hem's treadles to it. With `-r 4x4 -s 4 -t 6 -f 2 --threading 1234`, weave 3 is drawn as
+`..xx/.xx./x..x/xx..` on `12/23/34/41`, but as `.x.x/..xx/x.x./xx..` on `12/23/34/41/13/24`.
 
 ## What's proved
 

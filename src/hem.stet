@@ -5,15 +5,15 @@ part proofs/hem
 
 // A hem pick lifts every other end. The weaver counts ends from 1, so the odd ones begin at
 // place 0.
-pub table Pick | first_end: Size {
-  odd          | 0
-  even         | 1
+table Pick | first_end: Size {
+  odd      | 0
+  even     | 1
 }
 
 pub type Refusal =
-  | shared_shaft(Size)      // This shaft carries both an odd and an even end.
-  | too_few_treadles(Size)  // The weave and its hem need this many, however they're tied.
-  | not_tied(Pick)          // The tie-up has to be kept, and has no treadle for this pick.
+  | shared_shaft(Size)          // This shaft carries both an odd and an even end.
+  | too_few_treadles(Size)      // The weave and its hem need this many, however they're tied.
+  | not_tied(List<List<Bool>>)  // The tie-up lacks the treadles with these lifts.
 
 // The plan is the draft with a hem. Nothing else differs, but for any treadles after the draft's.
 pub spec fn adds_hem(plan: Draft, draft: Draft, treadles: Int, keeps_tie_up: Bool) -> Bool {
@@ -45,9 +45,22 @@ spec fn has_room_for_hem(draft: Draft, treadles: Int) -> Bool {
   any plan: Draft { reties_for_hem(plan, draft) and plan.treadles() <= treadles }
 }
 
+// These are just the treadles that the draft lacks for plain weave, with the odd ends' first.
+spec fn lacks_for_hem(draft: Draft, missing: [List<Bool>]) -> Bool {
+  1 <= missing.size <= 2
+    and (every lifts: List<Bool> {
+      missing.has(lifts)
+        == ((draft.alternates(lifts, 0) or draft.alternates(lifts, 1))
+          and not draft.tie_up.has(lifts))
+    })
+    and if missing.size == 2 {
+      draft.alternates(missing[0], 0) and draft.alternates(missing[1], 1)
+    }
+}
+
 // The same draft with a hem, on a loom that has `treadles` treadles.
 pub fn hemmed(draft: Draft, treadles: Int, keeps_tie_up: Bool) -> Draft {
-  proved require draft.is_complete()
+  proved require draft.is_complete(), draft.treadles() <= treadles
 
   claim if succeeds {
     adds_hem(result, draft, treadles, keeps_tie_up)
@@ -65,7 +78,10 @@ pub fn hemmed(draft: Draft, treadles: Int, keeps_tie_up: Bool) -> Draft {
   }
 
   // She's told to retie only if that would work, and otherwise the fewest treadles that would.
-  claim if fails Refusal.not_tied(_) { has_room_for_hem(draft, treadles) }
+  claim if fails Refusal.not_tied(missing) {
+    has_room_for_hem(draft, treadles) and lacks_for_hem(draft, missing)
+  }
+
   claim if fails Refusal.too_few_treadles(needed) {
     needed > treadles
       and has_room_for_hem(draft, needed)
@@ -97,7 +113,20 @@ pub fn hemmed(draft: Draft, treadles: Int, keeps_tie_up: Bool) -> Draft {
     picks = different_picks(draft, odd_shafts, even_shafts)
     proof each_pick_takes_one_treadle(picks, draft, odd_shafts, even_shafts)
     if picks.size > treadles { fail Refusal.too_few_treadles(picks.size) }
-    fail Refusal.not_tied(if odd < draft.treadles() { :even } else { :odd })
+
+    prove every lifts: List<Bool> {
+      if draft.alternates(lifts, 0) { lifts == odd_shafts }
+    } by {
+      lifts_are_forced(draft, :odd, lifts)
+    }
+
+    prove every lifts: List<Bool> {
+      if draft.alternates(lifts, 1) { lifts == even_shafts }
+    } by {
+      lifts_are_forced(draft, :even, lifts)
+    }
+
+    fail Refusal.not_tied(tie_up[draft.treadles()..])
   }
 
   Draft { ..draft, tie_up, hem: Hem { odd, even } }

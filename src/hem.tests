@@ -49,10 +49,10 @@ test "a treadle that's unused, or tied like another, isn't one that a hem needs"
 }
 
 test "a hem adds nothing to a tie-up that has to be kept, even with treadles to spare" {
-  (tie_up, pick) = each(("12/34", Pick.odd), ("12/24", Pick.odd), ("13/34", Pick.even))
-  expect hemmed(draft_of("1234", tie_up), treadles: 10, keeps_tie_up: true) fails Refusal.not_tied(
-    pick
-  )
+  (tie_up, missing) = each(("12/34", "13/24"), ("12/24", "13"), ("13/34", "24"))
+  draft = draft_of("1234", tie_up)
+  lifts = draft_of("1234", missing).tie_up
+  expect hemmed(draft, treadles: 10, keeps_tie_up: true) fails Refusal.not_tied(lifts)
 }
 
 test "the hem on every threading of up to six ends and four shafts is the model's" {
@@ -71,7 +71,10 @@ test "the hem on every threading of up to six ends and four shafts is the model'
     expected = setup.hemmed(cloth, treadles, is_given) catch reason {
       match reason {
         :shared_shaft => expect hemmed(draft, treadles, is_given) fails :shared_shaft(_)
-        :not_tied(_) => expect hemmed(draft, treadles, is_given) fails :not_tied(_)
+        :not_tied(missing) => {
+          lifts = draft_of(threading, model.written_tie_up(missing)).tie_up
+          expect hemmed(draft, treadles, is_given) fails Refusal.not_tied(lifts)
+        }
         :too_few_treadles(needed) =>
           expect hemmed(draft, treadles, is_given) fails Refusal.too_few_treadles(needed)
       }
@@ -79,7 +82,7 @@ test "the hem on every threading of up to six ends and four shafts is the model'
       continue
     }
 
-    written = expected.tie_up.map(tied => tied.map(shaft => "{shaft}").join("")).join("/")
+    written = model.written_tie_up(expected.tie_up)
     hem = Hem { odd: expected.hem[0] - 1, even: expected.hem[1] - 1 }
     expect hemmed(draft, treadles, is_given) == Draft { ..draft_of(threading, written), hem }
   }

@@ -8,7 +8,7 @@ import ./likeness
 import ./limits { Limits, copy_is_allowed }
 import ./loom { Loom, fits, has_fitting_copy, keeps, spares_empty_shafts }
 import ./offer { Offer }
-import ./plan { is_small }
+import ./plan { is_small, shafts_lifted }
 import ./setup { Setup }
 import ./soundness { Threads, holds_together, loose_threads }
 
@@ -101,8 +101,10 @@ fn why_no_hem(refusal: Refusal, grid: Grid, treadles: Int) -> Text {
     :shared_shaft(shaft) =>
       "the hem can't be woven: shaft {shaft + 1} carries both an odd and an even end"
     :too_few_treadles(needed) => "the hem can't be woven with {grid} as it's drawn: together they need {needed} treadles, and the limit is {treadles}"
-    :not_tied(pick) =>
-      "the hem can't be woven without retying: no treadle lifts just the {pick.name} ends"
+    :not_tied(missing) => {
+      shafts = missing.map(lifts => shafts_lifted(lifts)).join(", and one that lifts ")
+      "the hem can't be woven without retying: it needs a treadle that lifts {shafts}"
+    }
   }
 }
 

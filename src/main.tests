@@ -667,11 +667,11 @@ test "draw says why a hem can't be woven" with scenarios {
       ),
       (
         "{twill} --threading 1234 --tie-up 12/23/34/41",
-        " without retying: no treadle lifts just the odd ends",
+        " without retying: it needs a treadle that lifts 1 3, and one that lifts 2 4",
       ),
       (
         "{twill} --threading 1234 --tie-up 12/23/34/41/13",
-        " without retying: no treadle lifts just the even ends",
+        " without retying: it needs a treadle that lifts 2 4",
       ),
     ] {
       expect_refusal("{command} --hem", 1, "the hem can't be woven{why}")
@@ -843,7 +843,7 @@ test "on a tie-up made for it, every weave gets the model's hem or the model's r
   with_tool(() => {
     for swatch in printed.swatches(output_of("list {limits} -t 3 --threading {threading}")) {
       page = output_of("draw {swatch.number} {limits} -t 3 --threading {threading}")
-      own = plan_on(page).tie_up.map(tied => tied.map(shaft => "{shaft}").join("")).join("/")
+      own = model.written_tie_up(plan_on(page).tie_up)
       for other in others {
         treadles = 1 + "{own}{other}".count("/") + spare
         loom = "{limits} -t {treadles} --threading {threading} --tie-up {own}{other}"

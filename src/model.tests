@@ -176,6 +176,12 @@ pub fn setup(threading: Str, tie_up: Str) -> Setup {
   }
 }
 
+pub fn written_shafts(shafts: [Int]) -> Text { shafts.map(shaft => "{shaft}").join("") }
+
+pub fn written_tie_up(tie_up: [List<Int>]) -> Text {
+  tie_up.map(shafts => written_shafts(shafts)).join("/")
+}
+
 // A set-up's treadles with those of a hem, and which two they are, counted from 1.
 pub data Hemmed { tie_up: List<List<Int>>, hem: List<Int> }
 

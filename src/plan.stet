@@ -173,8 +173,12 @@ fn tie_line(treadle: Size, lifts: [Bool]) -> Text {
 
   claim is_tie(result, treadle, lifts)
 
-  shafts = List.filled_by(lifts.size, shaft => Size(shaft)).filter(shaft => lifts[shaft])
-  "Treadle {treadle + 1} lifts: {counted_from_one(shafts)}"
+  "Treadle {treadle + 1} lifts: {shafts_lifted(lifts)}"
+}
+
+// A treadle's shafts, in rising order: "1 3".
+pub fn shafts_lifted(lifts: [Bool]) -> Text {
+  counted_from_one(List.filled_by(lifts.size, shaft => Size(shaft)).filter(shaft => lifts[shaft]))
 }
 
 fn counted_from_one(places: [Size]) -> Text {
