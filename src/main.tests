@@ -717,6 +717,22 @@ test "a hem that needs retying says what to tie, in rising order and with no emp
   })
 }
 
+test "a hem that a threading rules out names that threading, whether or not it was given"
+    with scenarios {
+  with_tool(() => {
+    for (command, threading, shaft) in [
+      ("draw 247 -r 4x4 -s 4 -t 6 -f 3", "1122", 1),
+      ("draw 2 -r 3x3 -s 4 -t 3 -f 2 --threading 432 --tie-up 2/3/4", "432", 2),
+    ] {
+      expect_refusal(
+        "{command} --hem",
+        1,
+        "the hem can't be woven on threading {threading}: shaft {shaft} carries both an odd and an even end, but another --threading may keep them apart",
+      )
+    }
+  })
+}
+
 test "draw makes its usual refusals before it looks for a hem" with scenarios {
   loom = "-r 4x4 -s 4 -t 6 -f 3 --hem"
   with_tool(() => {
