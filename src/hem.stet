@@ -27,6 +27,17 @@ pub spec fn adds_hem(plan: Draft, draft: Draft, treadles: Int, keeps_tie_up: Boo
     and if keeps_tie_up { plan.treadles() == draft.treadles() }
 }
 
+// Somewhere across the warp, the shaft carries both an odd and an even end.
+spec fn is_shared(draft: Draft, shaft: Int) -> Bool {
+  carries(draft, shaft, :odd) and carries(draft, shaft, :even)
+}
+
+spec fn carries(draft: Draft, shaft: Int, pick: Pick) -> Bool {
+  draft.is_complete() and any end: Size {
+    end % 2 == pick.first_end and draft.threading[end % draft.threading.size] == shaft
+  }
+}
+
 // The plan weaves the draft's picks and a hem on the same threading, with any tie-up at all.
 spec fn reties_for_hem(plan: Draft, draft: Draft) -> Bool {
   plan.hem is not none
@@ -75,6 +86,10 @@ pub fn hemmed(draft: Draft, treadles: Int, keeps_tie_up: Bool) -> Draft {
       and every added in draft.treadles()..result.treadles() {
         added == hem.odd or added == hem.even
       }
+  }
+
+  claim if fails Refusal.shared_shaft(shaft) {
+    is_shared(draft, shaft) and every lower in 0..shaft { not is_shared(draft, lower) }
   }
 
   // She's told to retie only if that would work, and otherwise the fewest treadles that would.

@@ -70,7 +70,8 @@ test "the hem on every threading of up to six ends and four shafts is the model'
       draft.treadling.map(treadle => setup.threading.map(shaft => setup.tie_up[treadle].has(shaft)))
     expected = setup.hemmed(cloth, treadles, is_given) catch reason {
       match reason {
-        :shared_shaft => expect hemmed(draft, treadles, is_given) fails :shared_shaft(_)
+        :shared_shaft(shaft) =>
+          expect hemmed(draft, treadles, is_given) fails Refusal.shared_shaft(shaft - 1)
         :not_tied(missing) => {
           lifts = draft_of(threading, model.written_tie_up(missing)).tie_up
           expect hemmed(draft, treadles, is_given) fails Refusal.not_tied(lifts)

@@ -803,17 +803,17 @@ fn expect_the_models_hem(command: Str, treadles: Int) {
   cloth = printed.grid_on(usual.stdout)
   modeled = model.Setup { threading: plan.threading, tie_up: plan.tie_up }
   expected = modeled.hemmed(cloth, treadles, is_given: command.contains("--tie-up")) catch reason {
+    // Each reason says what it holds for: this threading, this copy or this tie-up.
     why: Text = match reason {
-      :shared_shaft => "both an odd and an even end"
+      :shared_shaft(shaft) => "on threading {model.written_shafts(plan.threading)}: shaft {shaft} carries both an odd and an even end, but another --threading may keep them apart"
+      :too_few_treadles(needed) => "with {model.written(cloth)} as it's drawn: together they need {needed} treadles, and the limit is {treadles}"
       :not_tied(missing) => {
         lifts = missing.map(tied => "that lifts {tied.map(shaft => "{shaft}").join(" ")}")
-        "without retying: it needs a treadle {lifts.join(", and one ")}\n"
+        "without retying: it needs a treadle {lifts.join(", and one ")}"
       }
-      :too_few_treadles(needed) => "with {model.written(cloth)} as it's drawn: together they need {needed} treadles, and the limit is {treadles}\n"
     }
 
-    expect run.exit_code == 1 and run.stdout.is_empty()
-    expect run.stderr.starts_with("weaves: the hem can't be woven") and run.stderr.contains(why)
+    expect run == CommandResult { exit_code: 1, stderr: "weaves: the hem can't be woven {why}\n" }
     return
   }
 

@@ -186,16 +186,21 @@ pub fn written_tie_up(tie_up: [List<Int>]) -> Text {
 pub data Hemmed { tie_up: List<List<Int>>, hem: List<Int> }
 
 pub type NoHem =
-  | shared_shaft
+  | shared_shaft(Int)          // the lowest that has both an odd and an even end
   | too_few_treadles(Int)      // how many are needed
   | not_tied(List<List<Int>>)  // the shafts of each treadle that's missing
 
 // Adds a hem to a plan that weaves the cloth on this threading and tie-up. `is_given` says that the
 // tie-up is the weaver's own.
 pub fn Setup.hemmed(self, cloth: Cloth, treadles: Int, is_given: Bool) -> Hemmed {
+  for shaft in @threading.sorted() {
+    ends = List.filled_by(250, end => end).filter(end => @threading[end % @threading.size] == shaft)
+    if ends.any(end => end % 2 != ends[0] % 2) { fail NoHem.shared_shaft(shaft) }
+  }
+
   var tie_up = @tie_up.map(shafts => shafts.sorted()), hem = List<Int>()
   for pick in parsed("x./.x") {
-    shafts = @shafts_to_lift(pick) else fail NoHem.shared_shaft
+    shafts = @shafts_to_lift(pick) else panic("the odd and even ends share no shaft")
     tie_up.push_unique(shafts)
     hem.push(1 + (tie_up.find(shafts) else panic("it's there by now")))
   }
