@@ -68,6 +68,8 @@ With `--hem`, which only `draw` takes:
   a shaft carries both an odd and an even end, as one always does if the threading's length is odd;
   the copy that's drawn and its hem have more different picks between them than I have treadles
   (rule 3); or my tie-up lacks a hem pick (rule 7).
+- A shared shaft is the lowest such one. It's named with the plan's threading, once through, whether
+  or not I gave that.
 - The treadles that I'm told to tie are named with the odd ends' first, each with its shafts in
   rising order and no empty shaft.
 - No other copy or threading is tried for a hem that's refused, even if one would allow it.

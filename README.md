@@ -147,7 +147,8 @@ count as a float. If it can't be woven, `draw` prints no plan, and gives the fir
 that applies:
 
 - A shaft carries both an odd and an even end somewhere across the warp, as on a 1 2 3 threading.
-  Another `--threading` may keep them apart, as `123456` does.
+  The message names the plan's threading, whether or not you gave it. Another `--threading` may keep
+  them apart, as `123456` does.
 - The weave as it's drawn and its hem have more different picks between them than your `--treadles`.
   A treadle of yours that neither uses doesn't count. The message names the copy, since another copy
   may need fewer.

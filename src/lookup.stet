@@ -92,14 +92,17 @@ pub fn draft_for(offer: Offer, grid: Grid, has_hem: Bool) -> Draft {
 
   treadles = offer.catalog.limits.treadles
   hemmed(draft, treadles, keeps_tie_up: offer.loom?.setup.tie_up is not none) catch refusal {
-    fail NoWeave { reason: why_no_hem(refusal, grid, treadles) }
+    fail NoWeave { reason: why_no_hem(refusal, grid, draft, treadles) }
   }
 }
 
-fn why_no_hem(refusal: Refusal, grid: Grid, treadles: Int) -> Text {
+// Another threading or another copy may allow a hem, so a reason names the one that it's about.
+fn why_no_hem(refusal: Refusal, grid: Grid, draft: Draft, treadles: Int) -> Text {
   match refusal {
-    :shared_shaft(shaft) =>
-      "the hem can't be woven: shaft {shaft + 1} carries both an odd and an even end"
+    :shared_shaft(shaft) => {
+      threading = draft.threading.map(threaded => "{threaded + 1}").join("")
+      "the hem can't be woven on threading {threading}: shaft {shaft + 1} carries both an odd and an even end, but another --threading may keep them apart"
+    }
     :too_few_treadles(needed) => "the hem can't be woven with {grid} as it's drawn: together they need {needed} treadles, and the limit is {treadles}"
     :not_tied(missing) => {
       shafts = missing.map(lifts => shafts_lifted(lifts)).join(", and one that lifts ")

@@ -660,7 +660,10 @@ test "draw says why a hem can't be woven" with scenarios {
   twill = "draw 245 -r 4x4 -s 4 -t 6 -f 3"
   with_tool(() => {
     for (command, why) in [
-      ("draw 2 -r 3x3 -s 4 -t 6 -f 3", ": shaft 1 carries both an odd and an even end"),
+      (
+        "draw 2 -r 3x3 -s 4 -t 6 -f 3",
+        " on threading 123: shaft 1 carries both an odd and an even end, but another --threading may keep them apart",
+      ),
       (
         "draw 4 {tweed_loom}",
         " with x..x/..xx/.xx./xx.. as it's drawn: together they need 6 treadles, and the limit is 4",

@@ -12,7 +12,8 @@ big_loom="-r 5x5 -s 9 -t 10 -f 4"
 status=0
 "$PROGRAM" draw 89434 $big_loom --hem > page 2> message || status=$?
 expect_equal "$status $(cat page message)" \
-  "1 weaves: the hem can't be woven: shaft 1 carries both an odd and an even end"
+  "1 weaves: the hem can't be woven on threading 12134: shaft 1 carries both an odd and an even end, \
+but another --threading may keep them apart"
 
 "$PROGRAM" draw 89266 $big_loom --threading 12345678541234567854 --hem > page
 expect_equal "$(tail -n 4 page)" "Treadle 5 lifts: 1 3 5 7
