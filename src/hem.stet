@@ -88,15 +88,17 @@ pub fn hemmed(draft: Draft, treadles: Int, keeps_tie_up: Bool) -> Draft {
       }
   }
 
+  // The shaft that's blamed is the lowest that rules a hem out.
   claim if fails Refusal.shared_shaft(shaft) {
     is_shared(draft, shaft) and every lower in 0..shaft { not is_shared(draft, lower) }
   }
 
-  // She's told to retie only if that would work, and otherwise the fewest treadles that would.
+  // She's told to retie only if that would work, and to tie just what she lacks.
   claim if fails Refusal.not_tied(missing) {
     has_room_for_hem(draft, treadles) and lacks_for_hem(draft, missing)
   }
 
+  // The treadles that she's told she needs are the fewest that would do.
   claim if fails Refusal.too_few_treadles(needed) {
     needed > treadles
       and has_room_for_hem(draft, needed)
@@ -105,21 +107,12 @@ pub fn hemmed(draft: Draft, treadles: Int, keeps_tie_up: Bool) -> Draft {
 
   odd_shafts = shafts_of(draft, :odd)
   even_shafts = shafts_of(draft, :even)
-  prove every plan: Draft {
-    if adds_hem(plan, draft, treadles, keeps_tie_up) and plan.hem is some(hem) {
-      plan.tie_up[hem.odd] == odd_shafts and plan.tie_up[hem.even] == even_shafts
-    }
-  } by {
-    if plan.hem is some(hem) {
-      lifts_are_forced(draft, :odd, plan.tie_up[hem.odd])
-      lifts_are_forced(draft, :even, plan.tie_up[hem.even])
-    }
-  }
-
   for shaft in 0..draft.shafts {
     if odd_shafts[shaft] and even_shafts[shaft] { fail Refusal.shared_shaft(shaft) }
   }
 
+  proof lifts_are_forced(draft, :odd, odd_shafts)
+  proof lifts_are_forced(draft, :even, even_shafts)
   var tie_up = draft.tie_up
   odd = find_or_add(edit tie_up, odd_shafts)
   even = find_or_add(edit tie_up, even_shafts)
@@ -128,19 +121,6 @@ pub fn hemmed(draft: Draft, treadles: Int, keeps_tie_up: Bool) -> Draft {
     picks = different_picks(draft, odd_shafts, even_shafts)
     proof each_pick_takes_one_treadle(picks, draft, odd_shafts, even_shafts)
     if picks.size > treadles { fail Refusal.too_few_treadles(picks.size) }
-
-    prove every lifts: List<Bool> {
-      if draft.alternates(lifts, 0) { lifts == odd_shafts }
-    } by {
-      lifts_are_forced(draft, :odd, lifts)
-    }
-
-    prove every lifts: List<Bool> {
-      if draft.alternates(lifts, 1) { lifts == even_shafts }
-    } by {
-      lifts_are_forced(draft, :even, lifts)
-    }
-
     fail Refusal.not_tied(tie_up[draft.treadles()..])
   }
 
@@ -198,20 +178,6 @@ fn shafts_of(draft: Draft, pick: Pick) -> List<Bool> {
   }
 
   List.filled_by(draft.shafts, shaft => ends.has(shaft))
-}
-
-// There's only one way to tie a treadle for a hem pick.
-proof fn lifts_are_forced(draft: Draft, pick: Pick, lifts: [Bool]) {
-  require draft.alternates(lifts, pick.first_end)
-
-  claim lifts == shafts_of(draft, pick)
-}
-
-// Every end of the warp is threaded like one in the first two repeats, and is odd just if that is.
-proof fn alternate_ends_repeat(end: Size, threaded: Int) {
-  require threaded > 0
-
-  claim (end % 2 + 2 * (end / 2 % threaded)) % threaded == end % threaded
 }
 
 // The first treadle that lifts just these shafts. If there's none, it's added after the others.

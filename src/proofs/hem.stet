@@ -1,6 +1,29 @@
-// The fewest treadles that can weave a draft and its hem is one for each different pick.
+// Which treadles a hem needs, and how many.
 part of hem
 
+// Every end of the warp is threaded like one in the first two repeats, and is odd just if that is.
+proof fn alternate_ends_repeat(end: Size, threaded: Int) {
+  require threaded > 0
+
+  claim (end % 2 + 2 * (end / 2 % threaded)) % threaded == end % threaded
+}
+
+// There's only one way to tie a treadle for a hem pick.
+proof fn lifts_are_forced(draft: Draft, pick: Pick, lifts: [Bool]) {
+  require draft.alternates(lifts, pick.first_end)
+
+  claim every other: List<Bool> {
+    if draft.alternates(other, pick.first_end) { other == lifts }
+  } by {
+    prove every end in 0..draft.threading.size {
+      other[draft.threading[end]] == lifts[draft.threading[end]]
+    } by {
+      prove end % draft.threading.size == end
+    }
+  }
+}
+
+// The fewest treadles that can weave a draft and its hem is one for each different pick.
 proof fn each_pick_takes_one_treadle(
   picks: List<List<Bool>>,
   draft: Draft,
@@ -46,23 +69,8 @@ proof fn each_pick_needs_a_treadle(
 
   claim picks.size <= plan.treadles()
 
-  if plan.hem is some(hem) {
-    hem_lifts_are_alike(draft, 0, plan.tie_up[hem.odd], odd)
-    hem_lifts_are_alike(draft, 1, plan.tie_up[hem.even], even)
-  }
-
+  lifts_are_forced(draft, :odd, odd)
+  lifts_are_forced(draft, :even, even)
   prove every lifts in picks { plan.tie_up.has(lifts) }
   pigeonhole_in_range(picks, lifts => plan.tie_up.find(lifts) else 0, 0, plan.treadles())
-}
-
-proof fn hem_lifts_are_alike(draft: Draft, first: Int, a: [Bool], b: [Bool]) {
-  require draft.alternates(a, first), draft.alternates(b, first)
-
-  claim a == b
-
-  prove every end in 0..draft.threading.size {
-    a[draft.threading[end]] == b[draft.threading[end]]
-  } by {
-    prove end % draft.threading.size == end
-  }
 }
