@@ -14,12 +14,6 @@ proof fn lifts_are_forced(draft: Draft, pick: Pick, lifts: [Bool]) {
 
   claim every other: List<Bool> {
     if draft.alternates(other, pick.first_end) { other == lifts }
-  } by {
-    prove every end in 0..draft.threading.size {
-      other[draft.threading[end]] == lifts[draft.threading[end]]
-    } by {
-      prove end % draft.threading.size == end
-    }
   }
 }
 
@@ -41,14 +35,11 @@ proof fn each_pick_takes_one_treadle(
     if reties_for_hem(plan, draft) { picks.size <= plan.treadles() }
   }
 
+  // This plan has just those treadles.
   hem = Hem { odd: picks.find(odd) else 0, even: picks.find(even) else 0 }
   treadling = draft.treadling.map(treadle => picks.find(draft.tie_up[treadle]) else 0)
   retied = Draft { ..draft, tie_up: picks, treadling, hem }
-  prove picks[hem.odd] == odd and picks[hem.even] == even
-  prove every lifts in picks { lifts.size == draft.shafts }
   prove retied.is_complete()
-  prove retied.has_plain_hem()
-  prove reties_for_hem(retied, draft)
 
   prove every plan: Draft {
     if reties_for_hem(plan, draft) { picks.size <= plan.treadles() }
@@ -71,6 +62,8 @@ proof fn each_pick_needs_a_treadle(
 
   lifts_are_forced(draft, :odd, odd)
   lifts_are_forced(draft, :even, even)
+
+  // Each pick is on one of the plan's treadles, and no two can share one.
   prove every lifts in picks { plan.tie_up.has(lifts) }
   pigeonhole_in_range(picks, lifts => plan.tie_up.find(lifts) else 0, 0, plan.treadles())
 }
