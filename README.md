@@ -151,14 +151,14 @@ that applies:
   them apart, as `123456` does.
 - The weave as it's drawn and its hem have more different picks between them than your `--treadles`.
   A treadle of yours that neither uses doesn't count. The message names the copy, since another copy
-  may need fewer.
+  may need fewer. If you raise `--treadles`, `find` gives the weave's number under the new limits.
 - You gave a `--tie-up` that lacks a hem treadle. Your tie-up is never changed, even with treadles
   to spare, so the message says what to tie:
 
       weaves: the hem can't be woven without retying: it needs a treadle that lifts 1 3, and one that lifts 2 4
 
-  Keep the plan that `draw` prints without `--hem`, and tie these on treadles that its treadling
-  doesn't use. If two are named, the odd ends' comes first.
+  Keep the plan that `draw` prints without `--hem`, and tie these on treadles that neither the weave
+  nor the hem already uses. If two are named, the odd ends' comes first.
 
 **Another `--tie-up` may draw another copy of the weave,** with another treadling, even if you only
 add the hem's treadles to it. With `-r 4x4 -s 4 -t 6 -f 2 --threading 1234`, weave 3 is drawn as
@@ -198,6 +198,12 @@ cloth shifted, turned round or turned over. The *plan* is the threading, tie-up 
   weave's own treadles are as they are without it. The plan still needs no more treadles than the
   loom has, and adds none to a tie-up that you gave. A hem is refused only if it can't be added to
   that very plan on those terms. Another copy or threading might still allow one.
+- **A hem is refused for a true reason.** A shaft that's blamed carries both an odd and an even end,
+  and is the lowest that does. Retying is the reason only if the weave as drawn and its hem can be
+  tied within your treadles, and the treadles to tie are just those that the plan lacks for plain
+  weave, with the odd ends' first. If the reason is too few treadles, the number needed is above
+  your limit, and is the fewest that can weave the plan's picks and the hem. Putting the reason into
+  words, with its threading, grid, shafts and numbers, is only tested.
 - **Copies get one number.** `find` gives two copies the same number, or refuses both. That includes
   an oblong grid typed on its side. No other grids share a number.
 - **Nothing is left out or counted twice.** With no set-up, `find` gives a grid a number exactly
@@ -228,10 +234,11 @@ The *model* below is a slow, separate version of the rules, which shares no code
 - The order of a treadle's shafts, how new treadles are numbered, and that the first of two treadles
   tied alike is used.
 - That a hem uses a treadle that's already there even when the loom has one to spare, the order of
-  those that it adds, and the reason given for refusing a hem. These are compared with the model for
-  every weave under eleven choices of limits and set-up.
+  those that it adds, and the message for a hem that's refused, which asks for retying only if you
+  gave a tie-up. These are compared with the model for every weave under eleven choices of limits
+  and set-up, and on tie-ups made for each weave that fits three threadings.
 - Laying the swatches out in rows, in order, and what `list` says when there are none.
-- The reason that a refusal gives. It's proved that `find` refuses just the grids that it should,
+- The reason for refusing a weave. It's proved that `find` refuses just the grids that it should,
   but which reason it prints, and the threads and numbers in it, are only compared with the
   model. That's done for every grid of some repeats up to 4x3 and 5x2, typed both ways round. The
   message's "retying" or "rethreading" is compared with the model on those five set-ups.
