@@ -1,5 +1,6 @@
 // These tests run the real main on a simulated machine.
 import server/scenarios { CommandResult, run_command }
+import ./commands/pages
 import ./model
 import ./printed { Chart, Plan, Swatch }
 import ./samples
@@ -66,41 +67,9 @@ test "a loom may be larger than the repeat needs" with scenarios {
   })
 }
 
-const twill_page = """
-  Weave 4 of 7: x..x/..xx/.xx./xx..
-  4 shafts, 4 treadles, longest float 2
-
-  . . . 4 . . . 4 . . . 4   o o . .
-  . . 3 . . . 3 . . . 3 .   . o o .
-  . 2 . . . 2 . . . 2 . .   . . o o
-  1 . . . 1 . . . 1 . . .   o . . o
-
-  ██░░░░████░░░░████░░░░██  1 . . .
-  ░░░░████░░░░████░░░░████  . 2 . .
-  ░░████░░░░████░░░░████░░  . . 3 .
-  ████░░░░████░░░░████░░░░  . . . 4
-  ██░░░░████░░░░████░░░░██  1 . . .
-  ░░░░████░░░░████░░░░████  . 2 . .
-  ░░████░░░░████░░░░████░░  . . 3 .
-  ████░░░░████░░░░████░░░░  . . . 4
-  ██░░░░████░░░░████░░░░██  1 . . .
-  ░░░░████░░░░████░░░░████  . 2 . .
-  ░░████░░░░████░░░░████░░  . . 3 .
-  ████░░░░████░░░░████░░░░  . . . 4
-
-  ██ warp on top   ░░ weft on top   o shaft lifted
-
-  Threading, left to right: 1 2 3 4
-  Treadle 1 lifts: 1 4
-  Treadle 2 lifts: 3 4
-  Treadle 3 lifts: 2 3
-  Treadle 4 lifts: 1 2
-  Treadling, bottom to top: 4 3 2 1
-  """
-
 test "draw prints a weave with its plan" with scenarios {
   with_tool(() => {
-    expect run_command("draw 4 {tweed_loom}") == CommandResult { stdout: "{twill_page}\n" }
+    expect run_command("draw 4 {tweed_loom}") == CommandResult { stdout: "{pages.twill}\n" }
   })
 }
 
@@ -235,101 +204,24 @@ test "count prints how many weaves fit a set-up" with scenarios {
   })
 }
 
-const point_gallery = """
-  Weave 241               Weave 247               Weave 248
-  ░░██░░██░░██░░██░░██    ░░██░░██░░██░░██░░██    ░░██░░██░░██░░██░░██
-  ░░██░░██░░██░░██░░██    ░░██░░██░░██░░██░░██    ██░░██░░██░░██░░██░░
-  ░░██░░██░░██░░██░░██    ██░░██░░██░░██░░██░░    ░░██░░██░░██░░██░░██
-  ██░░██░░██░░██░░██░░    ██░░██░░██░░██░░██░░    ██░░██░░██░░██░░██░░
-  ░░██░░██░░██░░██░░██    ░░██░░██░░██░░██░░██    ░░██░░██░░██░░██░░██
-  ░░██░░██░░██░░██░░██    ░░██░░██░░██░░██░░██    ██░░██░░██░░██░░██░░
-  ░░██░░██░░██░░██░░██    ██░░██░░██░░██░░██░░    ░░██░░██░░██░░██░░██
-  ██░░██░░██░░██░░██░░    ██░░██░░██░░██░░██░░    ██░░██░░██░░██░░██░░
-  ░░██░░██░░██░░██░░██    ░░██░░██░░██░░██░░██    ░░██░░██░░██░░██░░██
-  ░░██░░██░░██░░██░░██    ░░██░░██░░██░░██░░██    ██░░██░░██░░██░░██░░
-  """
-
 test "list shows just the weaves that fit, or says that there are none" with scenarios {
   with_tool(() => {
-    expect output_of("list -r 4x4 -s 4 -t 6 -f 3 --threading 123432") == "{point_gallery}\n"
+    expect output_of("list -r 4x4 -s 4 -t 6 -f 3 --threading 123432") == "{pages.point_gallery}\n"
     expect output_of("list {tweed_loom} --threading 123") == "No weave is within these limits.\n"
   })
 }
 
-const tied_page = """
-  Weave 3 of 7: ..xx/.xx./x..x/xx..
-  4 shafts, 5 treadles, longest float 2
-
-  . . . 4 . . . 4 . . . 4   . . o o .
-  . . 3 . . . 3 . . . 3 .   . o o . o
-  . 2 . . . 2 . . . 2 . .   o o . . o
-  1 . . . 1 . . . 1 . . .   o . . o o
-
-  ░░░░████░░░░████░░░░████  . . 3 . .
-  ░░████░░░░████░░░░████░░  . 2 . . .
-  ██░░░░████░░░░████░░░░██  . . . 4 .
-  ████░░░░████░░░░████░░░░  1 . . . .
-  ░░░░████░░░░████░░░░████  . . 3 . .
-  ░░████░░░░████░░░░████░░  . 2 . . .
-  ██░░░░████░░░░████░░░░██  . . . 4 .
-  ████░░░░████░░░░████░░░░  1 . . . .
-  ░░░░████░░░░████░░░░████  . . 3 . .
-  ░░████░░░░████░░░░████░░  . 2 . . .
-  ██░░░░████░░░░████░░░░██  . . . 4 .
-  ████░░░░████░░░░████░░░░  1 . . . .
-
-  ██ warp on top   ░░ weft on top   o shaft lifted
-
-  Threading, left to right: 1 2 3 4
-  Treadle 1 lifts: 1 2
-  Treadle 2 lifts: 2 3
-  Treadle 3 lifts: 3 4
-  Treadle 4 lifts: 1 4
-  Treadle 5 lifts: 1 2 3
-  Treadling, bottom to top: 1 4 2 3
-  """
-
 test "draw shows a tie-up as it was given, even its unused treadles" with scenarios {
   with_tool(() => {
     expect output_of("draw 3 -r 4x4 -s 4 -t 6 -f 2 --threading 1234 --tie-up 12/23/34/41/123")
-      == "{tied_page}\n"
+      == "{pages.unused_treadle}\n"
   })
 }
-
-const long_threading_page = """
-  Weave 1 of 1: .x/x.
-  4 shafts, 2 treadles, longest float 1
-
-  . . . 4 . . . 4 . . . 4 . .   o .
-  . . 3 . . . 3 . 3 . . . 3 .   . o
-  . 2 . . . 2 . . . 2 . . . 2   o .
-  1 . . . 1 . . . . . 1 . . .   . o
-
-  ░░██░░██░░██░░██░░██░░██░░██  1 .
-  ██░░██░░██░░██░░██░░██░░██░░  . 2
-  ░░██░░██░░██░░██░░██░░██░░██  1 .
-  ██░░██░░██░░██░░██░░██░░██░░  . 2
-  ░░██░░██░░██░░██░░██░░██░░██  1 .
-  ██░░██░░██░░██░░██░░██░░██░░  . 2
-  ░░██░░██░░██░░██░░██░░██░░██  1 .
-  ██░░██░░██░░██░░██░░██░░██░░  . 2
-  ░░██░░██░░██░░██░░██░░██░░██  1 .
-  ██░░██░░██░░██░░██░░██░░██░░  . 2
-  ░░██░░██░░██░░██░░██░░██░░██  1 .
-  ██░░██░░██░░██░░██░░██░░██░░  . 2
-
-  ██ warp on top   ░░ weft on top   o shaft lifted
-
-  Threading, left to right: 1 2 3 4 1 2 3 4 3 2 1 4 3 2
-  Treadle 1 lifts: 2 4
-  Treadle 2 lifts: 1 3
-  Treadling, bottom to top: 2 1
-  """
 
 test "draw shows the whole of a long threading" with scenarios {
   with_tool(() => {
     expect output_of("draw 1 -r 2x2 -s 4 -t 4 -f 1 --threading 12341234321432")
-      == "{long_threading_page}\n"
+      == "{pages.long_threading}\n"
   })
 }
 
@@ -450,209 +342,36 @@ test "with a set-up, every command offers just the model's weaves, under their u
   })
 }
 
-const both_added_page = """
-  Weave 245 of 248: x..x/..xx/.xx./xx..
-  4 shafts, 6 treadles, longest float 2
-
-  . . . 4 . . . 4 . . . 4   o o . . . o
-  . . 3 . . . 3 . . . 3 .   . o o . o .
-  . 2 . . . 2 . . . 2 . .   . . o o . o
-  1 . . . 1 . . . 1 . . .   o . . o o .
-
-  ██░░░░████░░░░████░░░░██  1 . . . . .
-  ░░░░████░░░░████░░░░████  . 2 . . . .
-  ░░████░░░░████░░░░████░░  . . 3 . . .
-  ████░░░░████░░░░████░░░░  . . . 4 . .
-  ██░░░░████░░░░████░░░░██  1 . . . . .
-  ░░░░████░░░░████░░░░████  . 2 . . . .
-  ░░████░░░░████░░░░████░░  . . 3 . . .
-  ████░░░░████░░░░████░░░░  . . . 4 . .
-  ██░░░░████░░░░████░░░░██  1 . . . . .
-  ░░░░████░░░░████░░░░████  . 2 . . . .
-  ░░████░░░░████░░░░████░░  . . 3 . . .
-  ████░░░░████░░░░████░░░░  . . . 4 . .
-
-  ██ warp on top   ░░ weft on top   o shaft lifted
-
-  Threading, left to right: 1 2 3 4
-  Treadle 1 lifts: 1 4
-  Treadle 2 lifts: 3 4
-  Treadle 3 lifts: 2 3
-  Treadle 4 lifts: 1 2
-  Treadle 5 lifts: 1 3
-  Treadle 6 lifts: 2 4
-  Treadling, bottom to top: 4 3 2 1
-  Hem treadling: 5 6
-  """
-
 test "a hem adds both of its treadles after the others, the odd ends' first" with scenarios {
   with_tool(() => {
-    expect output_of("draw 245 -r 4x4 -s 4 -t 6 -f 3 --hem") == "{both_added_page}\n"
+    expect output_of("draw 245 -r 4x4 -s 4 -t 6 -f 3 --hem") == "{pages.hem_both_added}\n"
   })
 }
-
-const both_found_page = """
-  Weave 244 of 248: .x.x/..xx/x.x./xx..
-  4 shafts, 4 treadles, longest float 2
-
-  . . . 4 . . . 4 . . . 4   o o . .
-  . . 3 . . . 3 . . . 3 .   . o o .
-  . 2 . . . 2 . . . 2 . .   o . . o
-  1 . . . 1 . . . 1 . . .   . . o o
-
-  ░░██░░██░░██░░██░░██░░██  1 . . .
-  ░░░░████░░░░████░░░░████  . 2 . .
-  ██░░██░░██░░██░░██░░██░░  . . 3 .
-  ████░░░░████░░░░████░░░░  . . . 4
-  ░░██░░██░░██░░██░░██░░██  1 . . .
-  ░░░░████░░░░████░░░░████  . 2 . .
-  ██░░██░░██░░██░░██░░██░░  . . 3 .
-  ████░░░░████░░░░████░░░░  . . . 4
-  ░░██░░██░░██░░██░░██░░██  1 . . .
-  ░░░░████░░░░████░░░░████  . 2 . .
-  ██░░██░░██░░██░░██░░██░░  . . 3 .
-  ████░░░░████░░░░████░░░░  . . . 4
-
-  ██ warp on top   ░░ weft on top   o shaft lifted
-
-  Threading, left to right: 1 2 3 4
-  Treadle 1 lifts: 2 4
-  Treadle 2 lifts: 3 4
-  Treadle 3 lifts: 1 3
-  Treadle 4 lifts: 1 2
-  Treadling, bottom to top: 4 3 2 1
-  Hem treadling: 3 1
-  """
 
 test "a hem uses treadles that the weave already has" with scenarios {
   with_tool(() => {
-    expect output_of("draw 244 -r 4x4 -s 4 -t 6 -f 3 --hem") == "{both_found_page}\n"
+    expect output_of("draw 244 -r 4x4 -s 4 -t 6 -f 3 --hem") == "{pages.hem_both_found}\n"
   })
 }
-
-const one_added_page = """
-  Weave 64 of 248: xxx./.x.x/.x../x...
-  4 shafts, 5 treadles, longest float 3
-
-  . . . 4 . . . 4 . . . 4   . o . . .
-  . . 3 . . . 3 . . . 3 .   o . . . o
-  . 2 . . . 2 . . . 2 . .   o o o . .
-  1 . . . 1 . . . 1 . . .   o . . o o
-
-  ██████░░██████░░██████░░  1 . . . .
-  ░░██░░██░░██░░██░░██░░██  . 2 . . .
-  ░░██░░░░░░██░░░░░░██░░░░  . . 3 . .
-  ██░░░░░░██░░░░░░██░░░░░░  . . . 4 .
-  ██████░░██████░░██████░░  1 . . . .
-  ░░██░░██░░██░░██░░██░░██  . 2 . . .
-  ░░██░░░░░░██░░░░░░██░░░░  . . 3 . .
-  ██░░░░░░██░░░░░░██░░░░░░  . . . 4 .
-  ██████░░██████░░██████░░  1 . . . .
-  ░░██░░██░░██░░██░░██░░██  . 2 . . .
-  ░░██░░░░░░██░░░░░░██░░░░  . . 3 . .
-  ██░░░░░░██░░░░░░██░░░░░░  . . . 4 .
-
-  ██ warp on top   ░░ weft on top   o shaft lifted
-
-  Threading, left to right: 1 2 3 4
-  Treadle 1 lifts: 1 2 3
-  Treadle 2 lifts: 2 4
-  Treadle 3 lifts: 2
-  Treadle 4 lifts: 1
-  Treadle 5 lifts: 1 3
-  Treadling, bottom to top: 4 3 2 1
-  Hem treadling: 5 2
-  """
 
 test "a hem adds just the treadle that's missing" with scenarios {
   with_tool(() => {
-    expect output_of("draw 64 -r 4x4 -s 4 -t 6 -f 4 --hem") == "{one_added_page}\n"
+    expect output_of("draw 64 -r 4x4 -s 4 -t 6 -f 4 --hem") == "{pages.hem_one_added}\n"
   })
 }
-
-const empty_shafts_page = """
-  Weave 247 of 248: ..xx/xx../..xx/xx..
-  6 shafts, 4 treadles, longest float 2
-
-  . . . 6 . . . 6 . . . 6   o . . o
-  . . 5 . . . 5 . . . 5 .   o . o .
-  . . . . . . . . . . . .   . . . .
-  . . . . . . . . . . . .   . . . .
-  . 2 . . . 2 . . . 2 . .   . o . o
-  1 . . . 1 . . . 1 . . .   . o o .
-
-  ░░░░████░░░░████░░░░████  1 . . .
-  ████░░░░████░░░░████░░░░  . 2 . .
-  ░░░░████░░░░████░░░░████  1 . . .
-  ████░░░░████░░░░████░░░░  . 2 . .
-  ░░░░████░░░░████░░░░████  1 . . .
-  ████░░░░████░░░░████░░░░  . 2 . .
-  ░░░░████░░░░████░░░░████  1 . . .
-  ████░░░░████░░░░████░░░░  . 2 . .
-  ░░░░████░░░░████░░░░████  1 . . .
-  ████░░░░████░░░░████░░░░  . 2 . .
-  ░░░░████░░░░████░░░░████  1 . . .
-  ████░░░░████░░░░████░░░░  . 2 . .
-
-  ██ warp on top   ░░ weft on top   o shaft lifted
-
-  Threading, left to right: 1 2 5 6
-  Treadle 1 lifts: 5 6
-  Treadle 2 lifts: 1 2
-  Treadle 3 lifts: 1 5
-  Treadle 4 lifts: 2 6
-  Treadling, bottom to top: 2 1 2 1
-  Hem treadling: 3 4
-  """
 
 test "a hem's treadles lift no empty shaft" with scenarios {
   with_tool(() => {
     expect output_of("draw 247 -r 4x4 -s 8 -t 8 -f 3 --threading 1256 --hem")
-      == "{empty_shafts_page}\n"
+      == "{pages.hem_empty_shafts}\n"
   })
 }
-
-const tied_alike_page = """
-  Weave 245 of 248: x..x/..xx/.xx./xx..
-  4 shafts, 7 treadles, longest float 2
-
-  . . . 4 . . . 4 . . . 4   o . . o o . .
-  . . 3 . . . 3 . . . 3 .   . . o o . o o
-  . 2 . . . 2 . . . 2 . .   o o o . . . .
-  1 . . . 1 . . . 1 . . .   . o . . o o o
-
-  ██░░░░████░░░░████░░░░██  . . . . 5 . .
-  ░░░░████░░░░████░░░░████  . . . 4 . . .
-  ░░████░░░░████░░░░████░░  . . 3 . . . .
-  ████░░░░████░░░░████░░░░  . 2 . . . . .
-  ██░░░░████░░░░████░░░░██  . . . . 5 . .
-  ░░░░████░░░░████░░░░████  . . . 4 . . .
-  ░░████░░░░████░░░░████░░  . . 3 . . . .
-  ████░░░░████░░░░████░░░░  . 2 . . . . .
-  ██░░░░████░░░░████░░░░██  . . . . 5 . .
-  ░░░░████░░░░████░░░░████  . . . 4 . . .
-  ░░████░░░░████░░░░████░░  . . 3 . . . .
-  ████░░░░████░░░░████░░░░  . 2 . . . . .
-
-  ██ warp on top   ░░ weft on top   o shaft lifted
-
-  Threading, left to right: 1 2 3 4
-  Treadle 1 lifts: 2 4
-  Treadle 2 lifts: 1 2
-  Treadle 3 lifts: 2 3
-  Treadle 4 lifts: 3 4
-  Treadle 5 lifts: 1 4
-  Treadle 6 lifts: 1 3
-  Treadle 7 lifts: 1 3
-  Treadling, bottom to top: 2 3 4 5
-  Hem treadling: 6 1
-  """
 
 test "a hem uses the first of two treadles tied alike" with scenarios {
   with_tool(() => {
     expect output_of(
       "draw 245 -r 4x4 -s 4 -t 8 -f 3 --threading 1234 --tie-up 24/12/23/34/41/31/13 --hem"
-    ) == "{tied_alike_page}\n"
+    ) == "{pages.hem_tied_alike}\n"
   })
 }
 
@@ -761,7 +480,7 @@ test "only draw takes --hem, which has no value and may come anywhere" with scen
 
     expect_refusal("draw 245 {loom} --hem=yes", 2, "--hem doesn't take a value (see --help)")
     for command in ["--hem draw 245", "draw --hem 245", "draw 245 --hem --hem"] {
-      expect output_of("{command} {loom}") == "{both_added_page}\n"
+      expect output_of("{command} {loom}") == "{pages.hem_both_added}\n"
     }
   })
 }
