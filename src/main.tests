@@ -2,12 +2,12 @@
 import server/scenarios { CommandResult, run_command }
 import ./commands/pages
 import ./model
-import ./printed { Chart, Plan, Swatch }
+import ./printed { Plan, Swatch }
 import ./samples
 
-const tweed_loom = "-r 4x4 -s 4 -t 4 -f 2"
+pub const tweed_loom = "-r 4x4 -s 4 -t 4 -f 2"
 
-fn with_tool(scene: fn()) { scenarios.run(main, autostart: false, scene) }
+pub fn with_tool(scene: fn()) { scenarios.run(main, autostart: false, scene) }
 
 test "count prints the number of weaves, even if there are none" with scenarios {
   with_tool(() => {
@@ -16,7 +16,7 @@ test "count prints the number of weaves, even if there are none" with scenarios 
   })
 }
 
-fn expect_refusal(arguments: Str, exit_code: Int, message: Str) {
+pub fn expect_refusal(arguments: Str, exit_code: Int, message: Str) {
   expect run_command(arguments) == CommandResult { exit_code, stderr: "weaves: {message}\n" }
 }
 
@@ -162,7 +162,7 @@ test "list shows every weave, or says that there are none" with scenarios {
   })
 }
 
-fn output_of(arguments: Str) -> Text {
+pub fn output_of(arguments: Str) -> Text {
   run = run_command(arguments)
   expect run == CommandResult { stdout: run.stdout }
   run.stdout
@@ -342,133 +342,6 @@ test "with a set-up, every command offers just the model's weaves, under their u
   })
 }
 
-test "a hem adds both of its treadles after the others, the odd ends' first" with scenarios {
-  with_tool(() => {
-    expect output_of("draw 245 -r 4x4 -s 4 -t 6 -f 3 --hem") == "{pages.hem_both_added}\n"
-  })
-}
-
-test "a hem uses treadles that the weave already has" with scenarios {
-  with_tool(() => {
-    expect output_of("draw 244 -r 4x4 -s 4 -t 6 -f 3 --hem") == "{pages.hem_both_found}\n"
-  })
-}
-
-test "a hem adds just the treadle that's missing" with scenarios {
-  with_tool(() => {
-    expect output_of("draw 64 -r 4x4 -s 4 -t 6 -f 4 --hem") == "{pages.hem_one_added}\n"
-  })
-}
-
-test "a hem's treadles lift no empty shaft" with scenarios {
-  with_tool(() => {
-    expect output_of("draw 247 -r 4x4 -s 8 -t 8 -f 3 --threading 1256 --hem")
-      == "{pages.hem_empty_shafts}\n"
-  })
-}
-
-test "a hem uses the first of two treadles tied alike" with scenarios {
-  with_tool(() => {
-    expect output_of(
-      "draw 245 -r 4x4 -s 4 -t 8 -f 3 --threading 1234 --tie-up 24/12/23/34/41/31/13 --hem"
-    ) == "{pages.hem_tied_alike}\n"
-  })
-}
-
-test "draw says why a hem can't be woven" with scenarios {
-  twill = "draw 245 -r 4x4 -s 4 -t 6 -f 3"
-  with_tool(() => {
-    for (command, why) in [
-      (
-        "draw 2 -r 3x3 -s 4 -t 6 -f 3",
-        " on threading 123: shaft 1 carries both an odd and an even end, but another --threading may keep them apart",
-      ),
-      (
-        "draw 4 {tweed_loom}",
-        " with x..x/..xx/.xx./xx.. as it's drawn: together they need 6 treadles, and the limit is 4",
-      ),
-      (
-        "{twill} --threading 1234 --tie-up 12/23/34/41",
-        " without retying: it needs a treadle that lifts 1 3, and one that lifts 2 4",
-      ),
-      (
-        "{twill} --threading 1234 --tie-up 12/23/34/41/13",
-        " without retying: it needs a treadle that lifts 2 4",
-      ),
-    ] {
-      expect_refusal("{command} --hem", 1, "the hem can't be woven{why}")
-    }
-  })
-}
-
-test "a hem that needs too many treadles says how many, and for which copy, even on a tie-up"
-    with scenarios {
-  twill = "x..x/..xx/.xx./xx.."
-  with_tool(() => {
-    for (number, treadles, tie_up, copy_drawn, needed) in [
-      (245, 4, "--tie-up 12/23/34/41", twill, 6),
-      (245, 5, "--tie-up 12/23/34/41/123", twill, 6),
-      (41, 4, "", ".xxx/x.x./.x../x...", 5),
-    ] {
-      expect_refusal(
-        "draw {number} -r 4x4 -s 4 -t {treadles} -f 3 --threading 1234 {tie_up} --hem",
-        1,
-        "the hem can't be woven with {copy_drawn} as it's drawn: together they need {needed} treadles, and the limit is {treadles}",
-      )
-    }
-  })
-}
-
-test "a hem that needs retying says what to tie, in rising order and with no empty shaft"
-    with scenarios {
-  with_tool(() => {
-    for (command, lifts) in [
-      (
-        "draw 3 -s 4 -t 6 -f 2 --threading 1234 --tie-up 12/23/34/41",
-        "1 3, and one that lifts 2 4",
-      ),
-      ("draw 245 -s 4 -t 6 -f 3 --threading 1234 --tie-up 12/23/34/41/24", "1 3"),
-      ("draw 247 -s 8 -t 4 -f 3 --threading 6512 --tie-up 56/12/61/125", "2 5"),
-    ] {
-      expect_refusal(
-        "{command} -r 4x4 --hem",
-        1,
-        "the hem can't be woven without retying: it needs a treadle that lifts {lifts}",
-      )
-    }
-  })
-}
-
-test "a hem that a threading rules out names that threading, whether or not it was given"
-    with scenarios {
-  with_tool(() => {
-    for (command, threading, shaft) in [
-      ("draw 247 -r 4x4 -s 4 -t 6 -f 3", "1122", 1),
-      ("draw 2 -r 3x3 -s 4 -t 3 -f 2 --threading 432 --tie-up 2/3/4", "432", 2),
-    ] {
-      expect_refusal(
-        "{command} --hem",
-        1,
-        "the hem can't be woven on threading {threading}: shaft {shaft} carries both an odd and an even end, but another --threading may keep them apart",
-      )
-    }
-  })
-}
-
-test "draw makes its usual refusals before it looks for a hem" with scenarios {
-  loom = "-r 4x4 -s 4 -t 6 -f 3 --hem"
-  with_tool(() => {
-    for (command, message) in [
-      ("draw 249 --threading 123", "there's no weave 249: the numbers run from 1 to 248"),
-      ("draw 245 --threading 1232", "weave 245 can't be woven without rethreading"),
-      ("draw 245 --threading 123", "weave 245 can't be woven without rethreading"),
-      ("draw 245 --threading 1234 --tie-up 12/34", "weave 245 can't be woven without retying"),
-    ] {
-      expect_refusal("{command} {loom}", 1, message)
-    }
-  })
-}
-
 test "only draw takes --hem, which has no value and may come anywhere" with scenarios {
   loom = "-r 4x4 -s 4 -t 6 -f 3"
   with_tool(() => {
@@ -481,113 +354,6 @@ test "only draw takes --hem, which has no value and may come anywhere" with scen
     expect_refusal("draw 245 {loom} --hem=yes", 2, "--hem doesn't take a value (see --help)")
     for command in ["--hem draw 245", "draw --hem 245", "draw 245 --hem --hem"] {
       expect output_of("{command} {loom}") == "{pages.hem_both_added}\n"
-    }
-  })
-}
-
-fn plan_on(page: Str) -> Plan {
-  printed.plan_in_words(page.split_text("\n\n").list()[4].lines())
-}
-
-// The page with a hem is the usual one, apart from the hem's treadles, and they make plain weave.
-fn expect_hemmed_page(page: Str, usual: Str, expected: model.Hemmed) {
-  (without_hem, some(_)) = page.cut_text("Hem treadling: ") else panic("the page has no hem")
-  before = plan_on(usual)
-  plan = plan_on(without_hem)
-  expect plan == Plan { ..before, tie_up: expected.tie_up } and printed.hem_on(page) == expected.hem
-  expect page.lines()[..2] == [
-    usual.lines()[0],
-    usual.lines()[1].replace(" {before.tie_up.size} treadles", " {plan.tie_up.size} treadles"),
-  ]
-
-  hem = Plan { ..plan, threading: plan.threading.repeat(3), treadling: printed.hem_on(page) }
-  expect hem.woven() == model.tiled(model.parsed(samples.plain), hem.threading.size, 2)
-
-  chart = chart_on(usual)
-  expect chart_on(page) == Chart { ..chart, plan: Plan { ..chart.plan, tie_up: expected.tie_up } }
-}
-
-fn chart_on(page: Str) -> Chart {
-  sections = page.split_text("\n\n").map(section => section.lines())
-  printed.chart(sections[1], sections[2])
-}
-
-// `command` is a draw without --hem.
-fn expect_the_models_hem(command: Str, treadles: Int) {
-  usual = run_command(command)
-  run = run_command("{command} --hem")
-  if usual.exit_code != 0 {
-    expect run == usual
-    return
-  }
-
-  plan = plan_on(usual.stdout)
-  cloth = printed.grid_on(usual.stdout)
-  modeled = model.Setup { threading: plan.threading, tie_up: plan.tie_up }
-  expected = modeled.hemmed(cloth, treadles, is_given: command.contains("--tie-up")) catch reason {
-    // Each reason says what it holds for: this threading, this copy or this tie-up.
-    why: Text = match reason {
-      :shared_shaft(shaft) => "on threading {model.written_shafts(plan.threading)}: shaft {shaft} carries both an odd and an even end, but another --threading may keep them apart"
-      :too_few_treadles(needed) => "with {model.written(cloth)} as it's drawn: together they need {needed} treadles, and the limit is {treadles}"
-      :not_tied(missing) => {
-        lifts = missing.map(tied => "that lifts {tied.map(shaft => "{shaft}").join(" ")}")
-        "without retying: it needs a treadle {lifts.join(", and one ")}"
-      }
-    }
-
-    expect run == CommandResult { exit_code: 1, stderr: "weaves: the hem can't be woven {why}\n" }
-    return
-  }
-
-  expect run == CommandResult { stdout: run.stdout }
-  expect_hemmed_page(run.stdout, usual.stdout, expected)
-}
-
-test "every weave gets the model's hem, or is refused for the model's reason" with scenarios {
-  set_time_limit(120s)
-  (limits, treadles, setup) = each(
-    ("-r 4x4 -f 2", 4, ""),
-    ("-r 4x3 -f 3", 3, ""),
-    ("-r 4x3 -f 3", 4, ""),
-    ("-r 4x3 -f 3", 5, ""),
-    ("-r 3x4 -f 3", 6, ""),
-    ("-r 2x5 -f 4", 2, ""),
-    ("-r 4x3 -f 3", 4, "--threading 2792"),
-    ("-r 3x4 -f 3", 6, "--threading 123456"),
-    ("-r 3x4 -f 3", 6, "--threading 123456123"),
-    ("-r 4x3 -f 3", 10, "--threading 1234 --tie-up 12/23/34/41/13/2/4"),
-    ("-r 4x3 -f 3", 10, "--threading 1234 --tie-up 123/4/31/2/1/13/12/32/34/42"),
-  )
-  loom = "{limits} -s 9 -t {treadles}"
-  with_tool(() => {
-    for number in 1..=printed.number_in(output_of("count {loom}").trim()) {
-      expect_the_models_hem("draw {number} {loom} {setup}", treadles)
-    }
-  })
-}
-
-// Each tie-up has the weave's own treadles, and may have one more: a hem's, an unused one, or one
-// that's tied like another. The loom has from none to two to spare.
-test "on a tie-up made for it, every weave gets the model's hem or the model's reason"
-    with scenarios {
-  set_time_limit(120s)
-  (repeat, threading, others) = each(
-    ("4x3", "1234", ["", "/31", "/24", "/1234", "/12"]),
-    ("4x2", "65127512", ["", "/761", "/52", "/16", "/5"]),
-    ("3x3", "123456", ["", "/135", "/246", "/1", "/14"]),
-  )
-  spare = each(0..=2)
-  limits = "-r {repeat} -s 9 -f 3"
-  with_tool(() => {
-    for swatch in printed.swatches(output_of("list {limits} -t 3 --threading {threading}")) {
-      page = output_of("draw {swatch.number} {limits} -t 3 --threading {threading}")
-      own = model.written_tie_up(plan_on(page).tie_up)
-      for other in others {
-        treadles = 1 + "{own}{other}".count("/") + spare
-        loom = "{limits} -t {treadles} --threading {threading} --tie-up {own}{other}"
-        number = output_of("find {model.written(printed.grid_on(page))} {loom}")
-        expect_the_models_hem("draw {number.trim()} {loom}", treadles)
-      }
     }
   })
 }
