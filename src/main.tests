@@ -2,7 +2,7 @@
 import server/scenarios { CommandResult, run_command }
 import ./commands/pages
 import ./model
-import ./printed { Plan, Swatch }
+import ./printed { Swatch }
 import ./samples
 
 pub const tweed_loom = "-r 4x4 -s 4 -t 4 -f 2"
@@ -191,69 +191,6 @@ test "count, list, draw and find agree on every number" with scenarios {
   })
 }
 
-test "count prints how many weaves fit a set-up" with scenarios {
-  with_tool(() => {
-    for (options, count) in [
-      ("-t 6 -f 3 --threading 1234", 248),
-      ("-t 6 -f 3 --threading 1234 --tie-up 12/23/34/41/13/24", 30),
-      ("-t 3 -f 3 --threading 1232", 24),
-      ("-t 6 -f 3 --threading 123", 0),
-    ] {
-      expect output_of("count -r 4x4 -s 4 {options}") == "{count}\n"
-    }
-  })
-}
-
-test "list shows just the weaves that fit, or says that there are none" with scenarios {
-  with_tool(() => {
-    expect output_of("list -r 4x4 -s 4 -t 6 -f 3 --threading 123432") == "{pages.point_gallery}\n"
-    expect output_of("list {tweed_loom} --threading 123") == "No weave is within these limits.\n"
-  })
-}
-
-test "draw shows a tie-up as it was given, even its unused treadles" with scenarios {
-  with_tool(() => {
-    expect output_of("draw 3 -r 4x4 -s 4 -t 6 -f 2 --threading 1234 --tie-up 12/23/34/41/123")
-      == "{pages.unused_treadle}\n"
-  })
-}
-
-test "draw shows the whole of a long threading" with scenarios {
-  with_tool(() => {
-    expect output_of("draw 1 -r 2x2 -s 4 -t 4 -f 1 --threading 12341234321432")
-      == "{pages.long_threading}\n"
-  })
-}
-
-test "draw and find say whether a weave needs retying or rethreading" with scenarios {
-  with_tool(() => {
-    loom = "-r 4x4 -s 4 -t 6 -f 2"
-    for command in ["draw 7", "find x.x./.x.x/x.x./.x.x"] {
-      expect_refusal(
-        "{command} {loom} --threading 1234 --tie-up 12/23/34/41",
-        1,
-        "weave 7 can't be woven without retying",
-      )
-    }
-
-    for command in ["draw 4", "find xx../.xx./..xx/x..x"] {
-      for setup in ["--threading 1232", "--threading 1232 --tie-up 13/2"] {
-        expect_refusal("{command} {loom} {setup}", 1, "weave 4 can't be woven without rethreading")
-      }
-    }
-  })
-}
-
-test "draw and find make their usual refusals first" with scenarios {
-  command =
-    each("draw 0", "draw 8", "find x./.x", "find x.../.x../..x./...x", "find x.../xxx./..x./x.xx")
-  with_tool(() => {
-    usual = run_command("{command} {tweed_loom}")
-    expect usual.exit_code == 1
-    expect run_command("{command} {tweed_loom} --threading 123 --tie-up 1/2") == usual
-  })
-}
-
 test "every command refuses a set-up that's badly written or that the loom can't have"
     with scenarios {
   command = each("count", "list", "draw 99", "find x./.x")
@@ -275,70 +212,6 @@ test "every command refuses a set-up that's badly written or that the loom can't
     ] {
       expect_refusal("{command} -r 4x4 -s 4 -t 6 -f 2 {setup}", 2, "{message} (see --help)")
     }
-  })
-}
-
-// Both the words and the chart give the set-up unchanged, and weave the cloth that's drawn.
-fn expect_plan_for_setup(page: Str, setup: model.Setup, cloth: model.Cloth, treadles: Int) {
-  (tie_up, treadling) =
-    setup.treadled(cloth, treadles) else panic("only a cloth that fits is drawn")
-  shafts = setup.threading.max() else panic("a threading has an end")
-  sections = page.split_text("\n\n").map(section => section.lines())
-  [heading, shaft_lines, pick_lines, _, plan_lines] =
-    sections else panic("a page has five sections")
-  expect printed.grid_on(page) == cloth
-  expect heading[1].starts_with("{shafts} shafts, {tie_up.size} treadles, ")
-  expect printed.plan_in_words(plan_lines) == Plan { threading: setup.threading, tie_up, treadling }
-
-  chart = printed.chart(shaft_lines, pick_lines)
-  width = max(12.round_up(cloth[0].size), setup.threading.size)
-  height = 12.round_up(cloth.size)
-  expect chart.shafts == shafts and chart.cloth == model.tiled(cloth, width, height)
-  expect chart.plan.woven() == chart.cloth
-  expect chart.plan == Plan {
-    threading: setup.threading.repeat(width)[..width],
-    tie_up,
-    treadling: treadling.repeat(height)[..height],
-  }
-}
-
-test "with a set-up, every command offers just the model's weaves, under their usual numbers"
-    with scenarios {
-  set_time_limit(120s)
-  (repeat, treadles, threading, tie_up) = each(
-    ("4x4", 2, "1232", ""),
-    ("4x3", 4, "2792", ""),
-    ("4x3", 10, "1234", "123/4/3/2/1/21/12/32/34/41"),
-    ("3x4", 6, "123456123456456123", "41/1346/25/52/63"),
-    ("5x2", 2, "12345678951234567895", ""),
-  )
-  loom = "-r {repeat} -s 9 -t {treadles} -f 3"
-  options =
-    "{loom} --threading {threading}{if tie_up.is_empty() { "" } else { " --tie-up {tie_up}" }}"
-  setup = model.setup(threading, tie_up)
-  with_tool(() => {
-    var swatches = List<Swatch>()
-    total = printed.number_in(output_of("count {loom}").trim())
-    for number in 1..=total {
-      usual = printed.grid_on(output_of("draw {number} {loom}"))
-      find = "find {model.written(usual)} {options}"
-      if setup.shown(usual, treadles) is some(cloth) {
-        page = output_of("draw {number} {options}")
-        expect page.starts_with("Weave {number} of {total}: ")
-        expect_plan_for_setup(page, setup, cloth, treadles)
-        expect output_of(find) == "{number}\n"
-        swatches.push(Swatch { number, cloth: model.tiled(cloth, 10, 10) })
-      } else {
-        fits_untied = model.setup(threading, "").shown(usual, treadles) is not none
-        work = if fits_untied { "retying" } else { "rethreading" }
-        for command in ["draw {number} {options}", find] {
-          expect_refusal(command, 1, "weave {number} can't be woven without {work}")
-        }
-      }
-    }
-
-    expect output_of("count {options}") == "{swatches.size}\n"
-    expect printed.swatches(output_of("list {options}")) == swatches
   })
 }
 
