@@ -1,6 +1,6 @@
 // The commands with --hem: its treadles, each reason for refusing it, and then the model's hems.
 import server/scenarios { CommandResult, run_command }
-import ../main { expect_refusal, output_of, tweed_loom, with_tool }
+import ../main { expect_refusal, output_of, with_tool }
 import ../model
 import ../printed { Chart, Plan }
 import ../samples
@@ -111,36 +111,11 @@ test "draw makes its usual refusals before it looks for a hem" with scenarios {
   })
 }
 
-test "draw says why a hem can't be woven" with scenarios {
-  twill = "draw 245 -r 4x4 -s 4 -t 6 -f 3"
-  with_tool(() => {
-    for (command, why) in [
-      (
-        "draw 2 -r 3x3 -s 4 -t 6 -f 3",
-        " on threading 123: shaft 1 carries both an odd and an even end, but another --threading may keep them apart",
-      ),
-      (
-        "draw 4 {tweed_loom}",
-        " with x..x/..xx/.xx./xx.. as it's drawn: together they need 6 treadles, and the limit is 4",
-      ),
-      (
-        "{twill} --threading 1234 --tie-up 12/23/34/41",
-        " without retying: it needs a treadle that lifts 1 3, and one that lifts 2 4",
-      ),
-      (
-        "{twill} --threading 1234 --tie-up 12/23/34/41/13",
-        " without retying: it needs a treadle that lifts 2 4",
-      ),
-    ] {
-      expect_refusal("{command} --hem", 1, "the hem can't be woven{why}")
-    }
-  })
-}
-
 test "a hem that a threading rules out names that threading, whether or not it was given"
     with scenarios {
   with_tool(() => {
     for (command, threading, shaft) in [
+      ("draw 2 -r 3x3 -s 4 -t 6 -f 3", "123", 1),
       ("draw 247 -r 4x4 -s 4 -t 6 -f 3", "1122", 1),
       ("draw 2 -r 3x3 -s 4 -t 3 -f 2 --threading 432 --tie-up 2/3/4", "432", 2),
     ] {
@@ -157,13 +132,14 @@ test "a hem that needs too many treadles says how many, and for which copy, even
     with scenarios {
   twill = "x..x/..xx/.xx./xx.."
   with_tool(() => {
-    for (number, treadles, tie_up, copy_drawn, needed) in [
-      (245, 4, "--tie-up 12/23/34/41", twill, 6),
-      (245, 5, "--tie-up 12/23/34/41/123", twill, 6),
-      (41, 4, "", ".xxx/x.x./.x../x...", 5),
+    for (command, treadles, copy_drawn, needed) in [
+      ("draw 4 -f 2", 4, twill, 6),
+      ("draw 41 -f 3 --threading 1234", 4, ".xxx/x.x./.x../x...", 5),
+      ("draw 245 -f 3 --threading 1234 --tie-up 12/23/34/41", 4, twill, 6),
+      ("draw 245 -f 3 --threading 1234 --tie-up 12/23/34/41/123", 5, twill, 6),
     ] {
       expect_refusal(
-        "draw {number} -r 4x4 -s 4 -t {treadles} -f 3 --threading 1234 {tie_up} --hem",
+        "{command} -r 4x4 -s 4 -t {treadles} --hem",
         1,
         "the hem can't be woven with {copy_drawn} as it's drawn: together they need {needed} treadles, and the limit is {treadles}",
       )
@@ -173,12 +149,12 @@ test "a hem that needs too many treadles says how many, and for which copy, even
 
 test "a hem that needs retying says what to tie, in rising order and with no empty shaft"
     with scenarios {
+  both = "1 3, and one that lifts 2 4"
   with_tool(() => {
     for (command, lifts) in [
-      (
-        "draw 3 -s 4 -t 6 -f 2 --threading 1234 --tie-up 12/23/34/41",
-        "1 3, and one that lifts 2 4",
-      ),
+      ("draw 3 -s 4 -t 6 -f 2 --threading 1234 --tie-up 12/23/34/41", both),
+      ("draw 245 -s 4 -t 6 -f 3 --threading 1234 --tie-up 12/23/34/41", both),
+      ("draw 245 -s 4 -t 6 -f 3 --threading 1234 --tie-up 12/23/34/41/13", "2 4"),
       ("draw 245 -s 4 -t 6 -f 3 --threading 1234 --tie-up 12/23/34/41/24", "1 3"),
       ("draw 247 -s 8 -t 4 -f 3 --threading 6512 --tie-up 56/12/61/125", "2 5"),
     ] {
