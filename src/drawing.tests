@@ -3,7 +3,7 @@ import ./grid { Repeat }
 import ./hem { hemmed }
 import ./limits { Limits }
 import ./model
-import ./printed { Plan }
+import ./printed
 import ./samples { AnyGrid, grid_of }
 
 // Checks a page's heading, chart and plan against the model, and against each other.
@@ -13,31 +13,15 @@ fn expect_true_page(number: Int, count: Int, grid: Grid) {
   treadles = model.count_distinct(cloth)
   float = model.longest_float(cloth) else panic("only a bound weave is drawn")
 
-  text = page(number, count, grid, Draft(grid))
-  sections = text.split_text("\n\n").map(section => section.lines())
-  [heading, shaft_lines, pick_lines, _, plan_lines] =
-    sections else panic("a page has five sections")
-  expect heading == [
+  drawn = printed.page(page(number, count, grid, Draft(grid)))
+  expect drawn.heading == [
     "Weave {number} of {count}: {model.written(cloth)}",
     "{shafts} shafts, {treadles} treadles, longest float {float}",
   ]
 
-  plan = printed.plan_in_words(plan_lines)
-  expect plan.woven() == cloth
-  expect plan.threading.max() == shafts and plan.tie_up.size == treadles
-
-  // The chart shows the same plan, over at least two whole repeats each way.
-  chart = printed.chart(shaft_lines, pick_lines)
-  across = chart.cloth[0].size / cloth[0].size
-  down = chart.cloth.size / cloth.size
-  expect across >= 2 and down >= 2 and chart.shafts == shafts
-  expect chart.cloth == model.tiled(cloth, across * cloth[0].size, down * cloth.size)
-  expect chart.plan.woven() == chart.cloth
-  expect chart.plan == Plan {
-    threading: List.filled(across, plan.threading).flat_map(repeat => repeat),
-    tie_up: plan.tie_up,
-    treadling: List.filled(down, plan.treadling).flat_map(repeat => repeat),
-  }
+  expect drawn.plan.woven() == cloth and drawn.hem is none
+  expect drawn.plan.threading.max() == shafts and drawn.plan.tie_up.size == treadles
+  drawn.expect_chart_to_match()
 }
 
 test "the printed chart and plan both weave the printed grid" {

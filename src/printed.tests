@@ -27,12 +27,6 @@ pub fn swatches(gallery: Str) -> List<Swatch> {
   found
 }
 
-// The grid in the heading of a weave's page.
-pub fn grid_on(page: Str) -> Cloth {
-  (_, some(grid)) = page.lines()[0].cut(':') else panic("the heading has no grid")
-  model.parsed(grid.trim())
-}
-
 // What a page tells the weaver to do. Shafts and treadles are counted from 1.
 pub data Plan {
   threading: List<Int>,     // the shaft of each end, from the left
@@ -49,7 +43,7 @@ fn numbers_after(label: Str, line: Str) -> List<Int> {
   numbers.words().map(word => number_in(word))
 }
 
-pub fn plan_in_words(lines: [Str]) -> Plan {
+fn plan_in_words(lines: [Str]) -> Plan {
   last = lines.size - 1
   Plan {
     threading: numbers_after("Threading, left to right: ", lines[0]),
@@ -59,11 +53,6 @@ pub fn plan_in_words(lines: [Str]) -> Plan {
     ),
     treadling: numbers_after("Treadling, bottom to top: ", lines[last]).reversed(),
   }
-}
-
-// The treadles on a page's last line.
-pub fn hem_on(page: Str) -> List<Int> {
-  numbers_after("Hem treadling: ", page.lines().last() else panic("a page has lines"))
 }
 
 pub data Chart { shafts: Int, plan: Plan, cloth: Cloth }
@@ -77,7 +66,7 @@ fn marked_place(marks: [Str]) -> Int {
 
 // Reads each end's shaft from above it and each pick's treadle from beside it, so the parts of the
 // chart have to line up.
-pub fn chart(shaft_lines: [Str], pick_lines: [Str]) -> Chart {
+fn chart(shaft_lines: [Str], pick_lines: [Str]) -> Chart {
   cloth = pick_lines.map(line => drawn_pick(line.cut(' ').0))
   width = 2 * cloth[0].size
   treadle_marks = pick_lines.map(line => line.split_text("  ").list()[1].split(' ').list())
@@ -102,4 +91,39 @@ pub fn chart(shaft_lines: [Str], pick_lines: [Str]) -> Chart {
   }
 
   Chart { shafts: shafts.size, plan, cloth }
+}
+
+// What `draw` prints. The grid is the heading's, the plan is the one in words, and the hem is the
+// treadles on the last line, if that's a hem's.
+pub data Page { heading: List<Text>, grid: Cloth, chart: Chart, plan: Plan, hem: List<Int>? }
+
+pub fn page(text: Str) -> Page {
+  sections = text.split_text("\n\n").map(section => section.lines())
+  [heading, shaft_lines, pick_lines, _legend, words] =
+    sections else panic("a page has five sections")
+  (_, some(grid)) = heading[0].cut(':') else panic("the heading has no grid")
+  last = words.size - 1
+  has_hem = words[last].starts_with("Hem treadling: ")
+  Page {
+    heading: heading.map(line => "{line}"),
+    grid: model.parsed(grid.trim()),
+    chart: chart(shaft_lines, pick_lines),
+    plan: plan_in_words(if has_hem { words[..last] } else { words[..] }),
+    hem: if has_hem { numbers_after("Hem treadling: ", words[last]) } else { none },
+  }
+}
+
+// The chart repeats the plan in words, and weaves the heading's grid. It shows whole repeats, to at
+// least 12 threads each way, or the whole threading if that's longer.
+pub fn Page.expect_chart_to_match(self) {
+  width = max(12.round_up(@grid[0].size), @plan.threading.size)
+  height = 12.round_up(@grid.size)
+  expect @chart.shafts == @plan.threading.max()
+  expect @chart.cloth == model.tiled(@grid, width, height)
+  expect @chart.plan.woven() == @chart.cloth
+  expect @chart.plan == Plan {
+    threading: @plan.threading.repeat(width)[..width],
+    tie_up: @plan.tie_up,
+    treadling: @plan.treadling.repeat(height)[..height],
+  }
 }

@@ -2,35 +2,23 @@
 import server/scenarios { CommandResult, run_command }
 import ../main { expect_refusal, output_of, with_tool }
 import ../model
-import ../printed { Chart, Plan }
+import ../printed { Chart, Page, Plan }
 import ../samples
 import ./pages
 
-fn plan_on(page: Str) -> Plan {
-  printed.plan_in_words(page.split_text("\n\n").list()[4].lines())
-}
-
-fn chart_on(page: Str) -> Chart {
-  sections = page.split_text("\n\n").map(section => section.lines())
-  printed.chart(sections[1], sections[2])
-}
-
 // The page with a hem is the usual one, apart from the hem's treadles, and they make plain weave.
-fn expect_hemmed_page(page: Str, usual: Str, expected: model.Hemmed) {
-  (without_hem, some(_)) = page.cut_text("Hem treadling: ") else panic("the page has no hem")
-  before = plan_on(usual)
-  plan = plan_on(without_hem)
-  expect plan == Plan { ..before, tie_up: expected.tie_up } and printed.hem_on(page) == expected.hem
-  expect page.lines()[..2] == [
-    usual.lines()[0],
-    usual.lines()[1].replace(" {before.tie_up.size} treadles", " {plan.tie_up.size} treadles"),
+fn expect_hemmed_page(page: Page, usual: Page, expected: model.Hemmed) {
+  tie_up = expected.tie_up
+  expect usual.hem is none and page.hem == expected.hem
+  expect page.plan == Plan { ..usual.plan, tie_up }
+  expect page.chart == Chart { ..usual.chart, plan: Plan { ..usual.chart.plan, tie_up } }
+  expect page.heading == [
+    usual.heading[0],
+    usual.heading[1].replace(" {usual.plan.tie_up.size} treadles", " {tie_up.size} treadles"),
   ]
 
-  hem = Plan { ..plan, threading: plan.threading.repeat(3), treadling: printed.hem_on(page) }
+  hem = Plan { ..page.plan, threading: page.plan.threading.repeat(3), treadling: expected.hem }
   expect hem.woven() == model.tiled(model.parsed(samples.plain), hem.threading.size, 2)
-
-  chart = chart_on(usual)
-  expect chart_on(page) == Chart { ..chart, plan: Plan { ..chart.plan, tie_up: expected.tie_up } }
 }
 
 // `command` is a draw without --hem.
@@ -42,8 +30,9 @@ fn expect_the_models_hem(command: Str, treadles: Int) {
     return
   }
 
-  plan = plan_on(usual.stdout)
-  cloth = printed.grid_on(usual.stdout)
+  unhemmed = printed.page(usual.stdout)
+  plan = unhemmed.plan
+  cloth = unhemmed.grid
   modeled = model.Setup { threading: plan.threading, tie_up: plan.tie_up }
   expected = modeled.hemmed(cloth, treadles, is_given: command.contains("--tie-up")) catch reason {
     // Each reason says what it holds for: this threading, this copy or this tie-up.
@@ -61,7 +50,7 @@ fn expect_the_models_hem(command: Str, treadles: Int) {
   }
 
   expect run == CommandResult { stdout: run.stdout }
-  expect_hemmed_page(run.stdout, usual.stdout, expected)
+  expect_hemmed_page(printed.page(run.stdout), unhemmed, expected)
 }
 
 test "a hem adds both of its treadles after the others, the odd ends' first" with scenarios {
@@ -204,12 +193,12 @@ test "on a tie-up made for it, every weave gets the model's hem or the model's r
   limits = "-r {repeat} -s 9 -f 3"
   with_tool(() => {
     for swatch in printed.swatches(output_of("list {limits} -t 3 --threading {threading}")) {
-      page = output_of("draw {swatch.number} {limits} -t 3 --threading {threading}")
-      own = model.written_tie_up(plan_on(page).tie_up)
+      page = printed.page(output_of("draw {swatch.number} {limits} -t 3 --threading {threading}"))
+      own = model.written_tie_up(page.plan.tie_up)
       for other in others {
         treadles = 1 + "{own}{other}".count("/") + spare
         loom = "{limits} -t {treadles} --threading {threading} --tie-up {own}{other}"
-        number = output_of("find {model.written(printed.grid_on(page))} {loom}")
+        number = output_of("find {model.written(page.grid)} {loom}")
         expect_the_models_hem("draw {number.trim()} {loom}", treadles)
       }
     }

@@ -116,9 +116,9 @@ test "count, list, draw and find agree on every number" with scenarios {
     expect swatches.size == model.count(ends, picks, shafts, treadles, float)
     expect output_of("count {loom}") == "{swatches.size}\n"
     for number in 1..=swatches.size {
-      page = output_of("draw {number} {loom}")
-      cloth = printed.grid_on(page)
-      expect page.starts_with("Weave {number} of {swatches.size}: ")
+      page = printed.page(output_of("draw {number} {loom}"))
+      cloth = page.grid
+      expect page.heading[0].starts_with("Weave {number} of {swatches.size}: ")
       expect (cloth[0].size, cloth.size) == (ends, picks)
       expect model.is_allowed(cloth, shafts, treadles, float)
       expect swatches[number - 1] == Swatch { number, cloth: model.tiled(cloth, 10, 10) }

@@ -3,31 +3,18 @@
 import server/scenarios { run_command }
 import ../main { expect_refusal, output_of, tweed_loom, with_tool }
 import ../model
-import ../printed { Plan, Swatch }
+import ../printed { Page, Plan, Swatch }
 import ./pages
 
 // Both the words and the chart give the set-up unchanged, and weave the cloth that's drawn.
-fn expect_plan_for_setup(page: Str, setup: model.Setup, cloth: model.Cloth, treadles: Int) {
+fn expect_plan_for_setup(page: Page, setup: model.Setup, cloth: model.Cloth, treadles: Int) {
   (tie_up, treadling) =
     setup.treadled(cloth, treadles) else panic("only a cloth that fits is drawn")
   shafts = setup.threading.max() else panic("a threading has an end")
-  sections = page.split_text("\n\n").map(section => section.lines())
-  [heading, shaft_lines, pick_lines, _, plan_lines] =
-    sections else panic("a page has five sections")
-  expect printed.grid_on(page) == cloth
-  expect heading[1].starts_with("{shafts} shafts, {tie_up.size} treadles, ")
-  expect printed.plan_in_words(plan_lines) == Plan { threading: setup.threading, tie_up, treadling }
-
-  chart = printed.chart(shaft_lines, pick_lines)
-  width = max(12.round_up(cloth[0].size), setup.threading.size)
-  height = 12.round_up(cloth.size)
-  expect chart.shafts == shafts and chart.cloth == model.tiled(cloth, width, height)
-  expect chart.plan.woven() == chart.cloth
-  expect chart.plan == Plan {
-    threading: setup.threading.repeat(width)[..width],
-    tie_up,
-    treadling: treadling.repeat(height)[..height],
-  }
+  expect page.grid == cloth and page.hem is none
+  expect page.heading[1].starts_with("{shafts} shafts, {tie_up.size} treadles, ")
+  expect page.plan == Plan { threading: setup.threading, tie_up, treadling }
+  page.expect_chart_to_match()
 }
 
 test "count prints how many weaves fit a set-up" with scenarios {
@@ -111,11 +98,11 @@ test "with a set-up, every command offers just the model's weaves, under their u
     var swatches = List<Swatch>()
     total = printed.number_in(output_of("count {loom}").trim())
     for number in 1..=total {
-      usual = printed.grid_on(output_of("draw {number} {loom}"))
+      usual = printed.page(output_of("draw {number} {loom}")).grid
       find = "find {model.written(usual)} {options}"
       if setup.shown(usual, treadles) is some(cloth) {
-        page = output_of("draw {number} {options}")
-        expect page.starts_with("Weave {number} of {total}: ")
+        page = printed.page(output_of("draw {number} {options}"))
+        expect page.heading[0].starts_with("Weave {number} of {total}: ")
         expect_plan_for_setup(page, setup, cloth, treadles)
         expect output_of(find) == "{number}\n"
         swatches.push(Swatch { number, cloth: model.tiled(cloth, 10, 10) })
