@@ -12,6 +12,9 @@ expect_equal "$("$PROGRAM" count -r 5x5 -s 4 -t 6 -f 3)" 550
 expect_equal "$("$PROGRAM" count -r 5x5 -s 4 -t 3 -f 2)" 5
 expect_equal "$("$PROGRAM" count -r 4x5 -s 3 -t 4 -f 3)" 120
 
+# A thread can't change face at every crossing of an odd repeat.
+expect_equal "$("$PROGRAM" list -r 5x5 -s 5 -t 5 -f 1)" "No weave is within these limits."
+
 widest="-r 5x5 -s 5 -t 5 -f 4"
 "$PROGRAM" list $widest > gallery
 expect_equal "$(grep -o 'Weave [0-9]*' gallery | cksum)" "$(seq -f 'Weave %g' 89434 | cksum)"

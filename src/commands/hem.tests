@@ -86,6 +86,13 @@ test "a hem uses the first of two treadles tied alike" with scenarios {
   })
 }
 
+test "a hem uses a full tie-up's own treadles, whichever comes first" with scenarios {
+  setup = "--threading 1234 --tie-up 1/2/3/4/24/13/12/23/34/41"
+  with_tool(() => {
+    expect output_of("draw 4 -r 4x4 -s 4 -t 10 -f 2 {setup} --hem") == "{pages.hem_ten_treadles}\n"
+  })
+}
+
 test "draw makes its usual refusals before it looks for a hem" with scenarios {
   loom = "-r 4x4 -s 4 -t 6 -f 3 --hem"
   with_tool(() => {

@@ -1,5 +1,43 @@
 // What some commands print, in full but for the last newline.
 
+pub const tweed_gallery = """
+  Weave 1                 Weave 2                 Weave 3
+  ░░░░████░░░░████░░░░    ░░░░████░░░░████░░░░    ░░██░░██░░██░░██░░██
+  ░░░░████░░░░████░░░░    ░░██░░██░░██░░██░░██    ░░░░████░░░░████░░░░
+  ████░░░░████░░░░████    ██░░██░░██░░██░░██░░    ██░░██░░██░░██░░██░░
+  ████░░░░████░░░░████    ████░░░░████░░░░████    ████░░░░████░░░░████
+  ░░░░████░░░░████░░░░    ░░░░████░░░░████░░░░    ░░██░░██░░██░░██░░██
+  ░░░░████░░░░████░░░░    ░░██░░██░░██░░██░░██    ░░░░████░░░░████░░░░
+  ████░░░░████░░░░████    ██░░██░░██░░██░░██░░    ██░░██░░██░░██░░██░░
+  ████░░░░████░░░░████    ████░░░░████░░░░████    ████░░░░████░░░░████
+  ░░░░████░░░░████░░░░    ░░░░████░░░░████░░░░    ░░██░░██░░██░░██░░██
+  ░░░░████░░░░████░░░░    ░░██░░██░░██░░██░░██    ░░░░████░░░░████░░░░
+
+  Weave 4                 Weave 5                 Weave 6
+  ██░░░░████░░░░████░░    ░░░░████░░░░████░░░░    ░░░░████░░░░████░░░░
+  ░░░░████░░░░████░░░░    ██░░██░░██░░██░░██░░    ████░░░░████░░░░████
+  ░░████░░░░████░░░░██    ░░██░░██░░██░░██░░██    ░░░░████░░░░████░░░░
+  ████░░░░████░░░░████    ████░░░░████░░░░████    ████░░░░████░░░░████
+  ██░░░░████░░░░████░░    ░░░░████░░░░████░░░░    ░░░░████░░░░████░░░░
+  ░░░░████░░░░████░░░░    ██░░██░░██░░██░░██░░    ████░░░░████░░░░████
+  ░░████░░░░████░░░░██    ░░██░░██░░██░░██░░██    ░░░░████░░░░████░░░░
+  ████░░░░████░░░░████    ████░░░░████░░░░████    ████░░░░████░░░░████
+  ██░░░░████░░░░████░░    ░░░░████░░░░████░░░░    ░░░░████░░░░████░░░░
+  ░░░░████░░░░████░░░░    ██░░██░░██░░██░░██░░    ████░░░░████░░░░████
+
+  Weave 7
+  ░░██░░██░░██░░██░░██
+  ██░░██░░██░░██░░██░░
+  ░░██░░██░░██░░██░░██
+  ██░░██░░██░░██░░██░░
+  ░░██░░██░░██░░██░░██
+  ██░░██░░██░░██░░██░░
+  ░░██░░██░░██░░██░░██
+  ██░░██░░██░░██░░██░░
+  ░░██░░██░░██░░██░░██
+  ██░░██░░██░░██░░██░░
+  """
+
 pub const twill = """
   Weave 4 of 7: x..x/..xx/.xx./xx..
   4 shafts, 4 treadles, longest float 2
@@ -28,6 +66,37 @@ pub const twill = """
   Treadle 1 lifts: 1 4
   Treadle 2 lifts: 3 4
   Treadle 3 lifts: 2 3
+  Treadle 4 lifts: 1 2
+  Treadling, bottom to top: 4 3 2 1
+  """
+
+pub const turned_to_fit = """
+  Weave 11 of 87: ..xx/xx../xx.x/xxx.
+  3 shafts, 4 treadles, longest float 3
+
+  . . . 3 . . . 3 . . . 3   o . o .
+  . . 2 . . . 2 . . . 2 .   o . . o
+  1 1 . . 1 1 . . 1 1 . .   . o o o
+
+  ░░░░████░░░░████░░░░████  1 . . .
+  ████░░░░████░░░░████░░░░  . 2 . .
+  ████░░██████░░██████░░██  . . 3 .
+  ██████░░██████░░██████░░  . . . 4
+  ░░░░████░░░░████░░░░████  1 . . .
+  ████░░░░████░░░░████░░░░  . 2 . .
+  ████░░██████░░██████░░██  . . 3 .
+  ██████░░██████░░██████░░  . . . 4
+  ░░░░████░░░░████░░░░████  1 . . .
+  ████░░░░████░░░░████░░░░  . 2 . .
+  ████░░██████░░██████░░██  . . 3 .
+  ██████░░██████░░██████░░  . . . 4
+
+  ██ warp on top   ░░ weft on top   o shaft lifted
+
+  Threading, left to right: 1 1 2 3
+  Treadle 1 lifts: 2 3
+  Treadle 2 lifts: 1
+  Treadle 3 lifts: 1 3
   Treadle 4 lifts: 1 2
   Treadling, bottom to top: 4 3 2 1
   """
@@ -280,4 +349,43 @@ pub const hem_tied_alike = """
   Treadle 7 lifts: 1 3
   Treadling, bottom to top: 2 3 4 5
   Hem treadling: 6 1
+  """
+
+pub const hem_ten_treadles = """
+  Weave 4 of 7: x..x/..xx/.xx./xx..
+  4 shafts, 10 treadles, longest float 2
+
+  . . . 4 . . . 4 . . . 4   . . . o o . . . o o
+  . . 3 . . . 3 . . . 3 .   . . o . . o . o o .
+  . 2 . . . 2 . . . 2 . .   . o . . o . o o . .
+  1 . . . 1 . . . 1 . . .   o . . . . o o . . o
+
+  ██░░░░████░░░░████░░░░██  . . . . . . . . . 10
+  ░░░░████░░░░████░░░░████  . . . . . . . . 9 .
+  ░░████░░░░████░░░░████░░  . . . . . . . 8 . .
+  ████░░░░████░░░░████░░░░  . . . . . . 7 . . .
+  ██░░░░████░░░░████░░░░██  . . . . . . . . . 10
+  ░░░░████░░░░████░░░░████  . . . . . . . . 9 .
+  ░░████░░░░████░░░░████░░  . . . . . . . 8 . .
+  ████░░░░████░░░░████░░░░  . . . . . . 7 . . .
+  ██░░░░████░░░░████░░░░██  . . . . . . . . . 10
+  ░░░░████░░░░████░░░░████  . . . . . . . . 9 .
+  ░░████░░░░████░░░░████░░  . . . . . . . 8 . .
+  ████░░░░████░░░░████░░░░  . . . . . . 7 . . .
+
+  ██ warp on top   ░░ weft on top   o shaft lifted
+
+  Threading, left to right: 1 2 3 4
+  Treadle 1 lifts: 1
+  Treadle 2 lifts: 2
+  Treadle 3 lifts: 3
+  Treadle 4 lifts: 4
+  Treadle 5 lifts: 2 4
+  Treadle 6 lifts: 1 3
+  Treadle 7 lifts: 1 2
+  Treadle 8 lifts: 2 3
+  Treadle 9 lifts: 3 4
+  Treadle 10 lifts: 1 4
+  Treadling, bottom to top: 7 8 9 10
+  Hem treadling: 6 5
   """

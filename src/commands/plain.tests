@@ -9,6 +9,7 @@ test "count prints the number of weaves, even if there are none" with scenarios 
   with_tool(() => {
     expect run_command("count -r 2x2 -s 2 -t 2 -f 1") == CommandResult { stdout: "1\n" }
     expect run_command("count -r 3x3 -s 2 -t 2 -f 1") == CommandResult { stdout: "0\n" }
+    expect run_command("count -r 5x4 -s 4 -t 3 -f 3") == CommandResult { stdout: "120\n" }
   })
 }
 
@@ -21,7 +22,7 @@ test "a loom may be larger than the repeat needs" with scenarios {
 
 test "list shows every weave, or says that there are none" with scenarios {
   with_tool(() => {
-    expect run_command("list {tweed_loom}").stdout.count("Weave ") == 7
+    expect output_of("list {tweed_loom}") == "{pages.tweed_gallery}\n"
     expect run_command("list -r 3x3 -s 4 -t 4 -f 1")
       == CommandResult { stdout: "No weave is within these limits.\n" }
   })
@@ -30,6 +31,12 @@ test "list shows every weave, or says that there are none" with scenarios {
 test "draw prints a weave with its plan" with scenarios {
   with_tool(() => {
     expect run_command("draw 4 {tweed_loom}") == CommandResult { stdout: "{pages.twill}\n" }
+  })
+}
+
+test "draw turns a square weave that only fits the loom sideways" with scenarios {
+  with_tool(() => {
+    expect output_of("draw 11 -r 4x4 -s 3 -t 4 -f 3") == "{pages.turned_to_fit}\n"
   })
 }
 
@@ -62,7 +69,7 @@ test "find gives shifted and turned copies of a twill its number" with scenarios
 test "find takes an oblong grid either way round" with scenarios {
   with_tool(() => {
     upright = run_command("find xx../..xx/x.x. -r 4x3 -s 4 -t 3 -f 3")
-    expect upright.exit_code == 0
+    expect upright == CommandResult { stdout: "24\n" }
     expect run_command("find .x./xx./..x/x.x -r 4x3 -s 4 -t 3 -f 3") == upright
     expect_refusal(
       "find x./.x/.. -r 3x2 -s 4 -t 4 -f 3",
@@ -75,16 +82,18 @@ test "find takes an oblong grid either way round" with scenarios {
 test "find says why a grid has no number" with scenarios {
   with_tool(() => {
     expect_refusal("find x./.x {tweed_loom}", 1, "the grid is 2x2, but the repeat is 4x4")
-    expect_refusal(
-      "find x.../xxx./..x./x.xx {tweed_loom}",
-      1,
-      "it falls apart: column 1, column 3, row 1, row 3 can lift free of the rest",
-    )
-    expect_refusal(
-      "find x.../.x../..x./...x {tweed_loom}",
-      1,
-      "it has a float of 3, and the limit is 2",
-    )
+    for float in [2, 3] {
+      expect_refusal(
+        "find x.../xxx./..x./x.xx -r 4x4 -s 4 -t 4 -f {float}",
+        1,
+        "it falls apart: column 1, column 3, row 1, row 3 can lift free of the rest",
+      )
+    }
+
+    for grid in ["x.../.x../..x./...x", "xx.x/.xx./..xx/x..x"] {
+      expect_refusal("find {grid} {tweed_loom}", 1, "it has a float of 3, and the limit is 2")
+    }
+
     expect_refusal(
       "find xx./.xx/x.x -r 3x3 -s 2 -t 6 -f 2",
       1,
