@@ -1,5 +1,9 @@
-// Finds the two treadles of a plain-weave hem in a draft, and adds those that it lacks.
+// Finds the two treadles of a plain-weave hem in a draft, and adds those that it lacks, or says why
+// the hem can't be woven.
 import ./draft { Draft, Hem }
+import ./grid { Grid }
+import ./plan { shafts_lifted }
+import ./setup { shafts_text }
 
 part proofs/hem
 
@@ -14,6 +18,9 @@ pub type Refusal =
   | shared_shaft(Size)          // This shaft carries both an odd and an even end.
   | too_few_treadles(Size)      // The weave and its hem need this many, however they're tied.
   | not_tied(List<List<Bool>>)  // The tie-up lacks the treadles with these lifts.
+
+// A refusal in the weaver's words.
+pub data NoHem { reason: Text }
 
 // The plan is the draft with a hem. Nothing else differs, but for any treadles after the draft's.
 pub spec fn adds_hem(plan: Draft, draft: Draft, treadles: Int, keeps_tie_up: Bool) -> Bool {
@@ -185,4 +192,19 @@ fn find_or_add(edit tie_up: List<List<Bool>>, lifts: List<Bool>) -> Size {
   if tie_up.find(lifts) is some(treadle) { return treadle }
   tie_up.push(lifts)
   tie_up.size - 1
+}
+
+// Another threading or another copy may allow a hem, so a reason names the one that it's about.
+pub fn why_no_hem(refusal: Refusal, grid: Grid, draft: Draft, treadles: Int) -> Text {
+  match refusal {
+    :shared_shaft(shaft) => {
+      threading = shafts_text(draft.threading)
+      "the hem can't be woven on threading {threading}: shaft {shaft + 1} carries both an odd and an even end, but another --threading may keep them apart"
+    }
+    :too_few_treadles(needed) => "the hem can't be woven with {grid} as it's drawn: together they need {needed} treadles, and the limit is {treadles}"
+    :not_tied(missing) => {
+      shafts = missing.map(lifts => shafts_lifted(lifts)).join(", and one that lifts ")
+      "the hem can't be woven without retying: it needs a treadle that lifts {shafts}"
+    }
+  }
 }

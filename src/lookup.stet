@@ -1,14 +1,12 @@
 // Looks up what the weaver typed, or tells her why it isn't there.
 import ./catalog { Catalog, nothing_is_counted_twice }
 import ./copies { is_copy, turned }
-import ./draft { Draft, shafts_needed, treadles_needed }
+import ./draft { shafts_needed, treadles_needed }
 import ./grid { Grid, max_side }
-import ./hem { Refusal, adds_hem, hemmed }
 import ./likeness
 import ./limits { Limits, copy_is_allowed }
-import ./loom { Loom, fits, has_fitting_copy, keeps, spares_empty_shafts }
+import ./loom { Loom, has_fitting_copy }
 import ./offer { Offer }
-import ./plan { is_small, shafts_lifted }
 import ./setup { Setup }
 import ./soundness { Threads, holds_together, loose_threads }
 
@@ -56,59 +54,6 @@ fn work_needed(loom: Loom, unfit: Grid) -> Str {
 
   any_tie_up = Loom(Setup { threading: loom.setup.threading, tie_up: none }, loom.limits)
   if any_tie_up.fitting_copy(unfit) is none { "rethreading" } else { "retying" }
-}
-
-// How to weave a grid that's offered, with a hem if she asked for one.
-pub fn draft_for(offer: Offer, grid: Grid, has_hem: Bool) -> Draft {
-  proved require offer.catalog.limits.allows(grid)
-  proved require if offer.loom is some(loom) { fits(grid, loom.setup, loom.limits) }
-
-  spec usual = offer.draft(grid)
-  spec limits = offer.catalog.limits
-  spec is_tied = offer.loom is some(loom) and loom.setup.tie_up is not none
-  claim if not has_hem {
-    succeeds and result == usual and result.hem is none
-  } else if succeeds {
-    adds_hem(result, usual, limits.treadles, is_tied)
-  } else {
-    every other: Draft { not adds_hem(other, usual, limits.treadles, is_tied) }
-  }
-
-  // With a hem or without, her loom can weave the plan as it's set up, and it gives the grid.
-  claim if succeeds {
-    result.weaves(grid)
-      and is_small(result)
-      and result.shafts <= limits.shafts
-      and result.treadles() <= limits.treadles
-  }
-
-  claim if succeeds and offer.loom is some(loom) {
-    keeps(result, loom.setup)
-      and every lifts in result.tie_up { spares_empty_shafts(lifts, loom.setup.threading) }
-  }
-
-  draft = offer.draft(grid)
-  if not has_hem { return draft }
-
-  treadles = offer.catalog.limits.treadles
-  hemmed(draft, treadles, keeps_tie_up: offer.loom?.setup.tie_up is not none) catch refusal {
-    fail NoWeave { reason: why_no_hem(refusal, grid, draft, treadles) }
-  }
-}
-
-// Another threading or another copy may allow a hem, so a reason names the one that it's about.
-fn why_no_hem(refusal: Refusal, grid: Grid, draft: Draft, treadles: Int) -> Text {
-  match refusal {
-    :shared_shaft(shaft) => {
-      threading = draft.threading.map(threaded => "{threaded + 1}").join("")
-      "the hem can't be woven on threading {threading}: shaft {shaft + 1} carries both an odd and an even end, but another --threading may keep them apart"
-    }
-    :too_few_treadles(needed) => "the hem can't be woven with {grid} as it's drawn: together they need {needed} treadles, and the limit is {treadles}"
-    :not_tied(missing) => {
-      shafts = missing.map(lifts => shafts_lifted(lifts)).join(", and one that lifts ")
-      "the hem can't be woven without retying: it needs a treadle that lifts {shafts}"
-    }
-  }
 }
 
 // The cloth can be shifted and turned so that it meets every limit.

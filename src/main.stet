@@ -3,8 +3,9 @@ import io
 import system
 import ./drawing
 import ./grid { Grid, Repeat }
+import ./hem { NoHem }
 import ./limits { Limit, Limits }
-import ./lookup
+import ./lookup { NoWeave }
 import ./offer { Offer }
 import ./setup { Setup, Threading, TieUp }
 
@@ -76,7 +77,7 @@ fn answer(command: Command, offer: Offer, has_hem: Bool) -> Text {
     :count => succeeds and result == "{offer.count()}"
     :list => succeeds and result == list(offer)
     :draw(number) => if offer.weave(number) is some(grid)
-        and lookup.draft_for(offer, grid, has_hem) returns draft {
+        and offer.draft_for(grid, has_hem) returns draft {
       succeeds and result == drawing.page(number, catalog.count(), grid, draft)
     } else {
       fails
@@ -94,7 +95,7 @@ fn answer(command: Command, offer: Offer, has_hem: Bool) -> Text {
     :list => list(offer)
     :draw(number) => {
       grid = lookup.offered(offer, number)
-      drawing.page(number, offer.catalog.count(), grid, lookup.draft_for(offer, grid, has_hem))
+      drawing.page(number, offer.catalog.count(), grid, offer.draft_for(grid, has_hem))
     }
     :find(grid) => {
       number = lookup.number(offer.catalog, grid)
@@ -131,7 +132,11 @@ fn main() -> u8 {
   options = cli.read<Options>("weaves") catch e { return cli.report(e) }
   offer = Offer(options.limits(), options.setup())
   text = answer(options.command, offer, options.hem) catch e {
-    return io.report(1, "weaves: {system.unquoted_line(e.reason)}")
+    reason = match e {
+      NoWeave { reason } | NoHem { reason } => reason
+    }
+
+    return io.report(1, "weaves: {system.unquoted_line(reason)}")
   }
 
   Console.print(text)

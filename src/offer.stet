@@ -1,11 +1,14 @@
-// The weaves that the weaver is offered: those that fit her set-up, or all of them if she gave
-// none. The numbers come from the catalog, which never sees the set-up.
+// The weaves that the weaver is offered, and how to weave each. They're those that fit her set-up,
+// or all of them if she gave none. The numbers come from the catalog, which never sees the set-up.
 import ./catalog { Catalog }
 import ./copies { is_copy }
 import ./draft { Draft }
 import ./grid { Grid }
+import ./hem { NoHem, adds_hem, hemmed, why_no_hem }
 import ./limits { Limits }
-import ./loom { Loom, fits, fitting_copy_is_allowed, has_fitting_copy, is_within, keeps }
+import ./loom {
+  Loom, fits, fitting_copy_is_allowed, has_fitting_copy, is_within, keeps, spares_empty_shafts,
+}
 import ./plan { is_small }
 import ./setup { Setup }
 
@@ -76,8 +79,8 @@ pub fn Offer.count(self) -> Size {
   if @loom is none { @catalog.count() } else { @all().size }
 }
 
-// How to weave a grid that's offered.
-pub fn Offer.draft(self, grid: Grid) -> Draft {
+// How to weave a grid that's offered, without a hem.
+fn Offer.draft(self, grid: Grid) -> Draft {
   proved require if @loom is some(loom) { fits(grid, loom.setup, loom.limits) }
 
   claim result.weaves(grid) and is_small(result)
@@ -92,4 +95,42 @@ pub fn Offer.draft(self, grid: Grid) -> Draft {
   }
 
   if @loom is some(loom) { loom.draft(grid) } else { Draft(grid) }
+}
+
+// How to weave a grid that's offered, with a hem if she asked for one.
+pub fn Offer.draft_for(self, grid: Grid, has_hem: Bool) -> Draft {
+  proved require @catalog.limits.allows(grid)
+  proved require if @loom is some(loom) { fits(grid, loom.setup, loom.limits) }
+
+  spec usual = @draft(grid)
+  spec limits = @catalog.limits
+  spec is_tied = @loom is some(loom) and loom.setup.tie_up is not none
+  claim if not has_hem {
+    succeeds and result == usual and result.hem is none
+  } else if succeeds {
+    adds_hem(result, usual, limits.treadles, is_tied)
+  } else {
+    every other: Draft { not adds_hem(other, usual, limits.treadles, is_tied) }
+  }
+
+  // With a hem or without, her loom can weave the plan as it's set up, and it gives the grid.
+  claim if succeeds {
+    result.weaves(grid)
+      and is_small(result)
+      and result.shafts <= limits.shafts
+      and result.treadles() <= limits.treadles
+  }
+
+  claim if succeeds and @loom is some(loom) {
+    keeps(result, loom.setup)
+      and every lifts in result.tie_up { spares_empty_shafts(lifts, loom.setup.threading) }
+  }
+
+  draft = @draft(grid)
+  if not has_hem { return draft }
+
+  treadles = @catalog.limits.treadles
+  hemmed(draft, treadles, keeps_tie_up: @loom?.setup.tie_up is not none) catch refusal {
+    fail NoHem { reason: why_no_hem(refusal, grid, draft, treadles) }
+  }
 }

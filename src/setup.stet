@@ -43,7 +43,7 @@ fn read_shafts(digits: Str) -> List<Shaft>? {
   shafts
 }
 
-fn shafts_text(shafts: [Shaft]) -> Text { shafts.map(shaft => "{shaft + 1}").join("") }
+pub fn shafts_text(shafts: [Int]) -> Text { shafts.map(shaft => "{shaft + 1}").join("") }
 
 pub Threading is Shown {
   fn text(self) -> Text { shafts_text(@shafts) }
