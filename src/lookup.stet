@@ -39,10 +39,11 @@ pub fn offered(offer: Offer, wanted: Int) -> Grid {
     offer.weave(wanted) == result and offer.catalog.limits.allows(result)
   }
 
+  if offer.weave(wanted) is some(grid) { return grid }
+
   usual = weave(offer.catalog, wanted)
-  loom = offer.loom else return usual
-  loom.fitting_copy(usual)
-    else fail NoWeave { reason: "weave {wanted} can't be woven without {work_needed(loom, usual)}" }
+  loom = offer.loom else panic("with no set-up, every numbered weave is offered")
+  fail NoWeave { reason: "weave {wanted} can't be woven without {work_needed(loom, usual)}" }
 }
 
 fn work_needed(loom: Loom, unfit: Grid) -> Str {
