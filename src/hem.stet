@@ -76,7 +76,8 @@ spec fn lacks_for_hem(draft: Draft, missing: [List<Bool>]) -> Bool {
     }
 }
 
-// The same draft with a hem, on a loom that has `treadles` treadles.
+// The same draft with a hem, on a loom that has `treadles` treadles. If that can't be woven, it
+// fails with the first refusal that applies.
 pub fn hemmed(draft: Draft, treadles: Int, keeps_tie_up: Bool) -> Draft {
   proved require draft.is_complete(), draft.treadles() <= treadles
 
@@ -118,20 +119,23 @@ pub fn hemmed(draft: Draft, treadles: Int, keeps_tie_up: Bool) -> Draft {
     if odd_shafts[shaft] and even_shafts[shaft] { fail Refusal.shared_shaft(shaft) }
   }
 
+  // Only the different picks count, since retying frees a treadle that's unused or tied like
+  // another.
+  picks = different_picks(draft, odd_shafts, even_shafts)
   proof lifts_are_forced(draft, :odd, odd_shafts)
   proof lifts_are_forced(draft, :even, even_shafts)
-  var tie_up = draft.tie_up
-  odd = find_or_add(edit tie_up, odd_shafts)
-  even = find_or_add(edit tie_up, even_shafts)
-  if tie_up.size > treadles or (keeps_tie_up and tie_up.size > draft.treadles()) {
-    // Retying frees any treadle that's unused, or that's tied like another.
-    picks = different_picks(draft, odd_shafts, even_shafts)
-    proof each_pick_takes_one_treadle(picks, draft, odd_shafts, even_shafts)
-    if picks.size > treadles { fail Refusal.too_few_treadles(picks.size) }
-    fail Refusal.not_tied(tie_up[draft.treadles()..])
-  }
+  proof each_pick_takes_one_treadle(picks, draft, odd_shafts, even_shafts)
+  if picks.size > treadles { fail Refusal.too_few_treadles(picks.size) }
 
-  Draft { ..draft, tie_up, hem: Hem { odd, even } }
+  // Nothing may be added to a tie-up that she gave. One that the program made has a treadle for
+  // each different pick and no other, so the count above has already found room for what it lacks.
+  room = if keeps_tie_up { 0 } else { treadles - draft.treadles() }
+  missing = [odd_shafts, even_shafts].filter(lifts => not draft.tie_up.has(lifts))
+  if missing.size > room { fail Refusal.not_tied(missing) }
+
+  tie_up = draft.tie_up + missing
+  hem = Hem { odd: first_treadle(tie_up, odd_shafts), even: first_treadle(tie_up, even_shafts) }
+  Draft { ..draft, tie_up, hem }
 }
 
 // These are the lifts of the draft's picks and of the hem's two, once each.
@@ -187,11 +191,8 @@ fn shafts_of(draft: Draft, pick: Pick) -> List<Bool> {
   List.filled_by(draft.shafts, shaft => ends.has(shaft))
 }
 
-// The first treadle that lifts just these shafts. If there's none, it's added after the others.
-fn find_or_add(edit tie_up: List<List<Bool>>, lifts: List<Bool>) -> Size {
-  if tie_up.find(lifts) is some(treadle) { return treadle }
-  tie_up.push(lifts)
-  tie_up.size - 1
+fn first_treadle(tie_up: [List<Bool>], lifts: List<Bool>) -> Size {
+  tie_up.find(lifts) else panic("the hem's missing treadles have been added")
 }
 
 // Another threading or another copy may allow a hem, so a reason names the one that it's about.
