@@ -9,9 +9,9 @@ part proofs/hem
 
 // A hem pick lifts every other end. The weaver counts ends from 1, so the odd ones begin at
 // place 0.
-table Pick | first_end: Size {
-  odd      | 0
-  even     | 1
+table Parity | first_end: Size {
+  odd        | 0
+  even       | 1
 }
 
 pub type Refusal =
@@ -39,9 +39,9 @@ spec fn is_shared(draft: Draft, shaft: Int) -> Bool {
   carries(draft, shaft, :odd) and carries(draft, shaft, :even)
 }
 
-spec fn carries(draft: Draft, shaft: Int, pick: Pick) -> Bool {
+spec fn carries(draft: Draft, shaft: Int, parity: Parity) -> Bool {
   draft.is_complete() and any end: Size {
-    end % 2 == pick.first_end and draft.threading[end % draft.threading.size] == shaft
+    end % 2 == parity.first_end and draft.threading[end % draft.threading.size] == shaft
   }
 }
 
@@ -160,28 +160,25 @@ fn different_picks(draft: Draft, odd: List<Bool>, even: List<Bool>) -> List<List
   Set.of(draft.treadling.map(treadle => draft.tie_up[treadle]) + [odd, even]).keys()
 }
 
-// For each shaft, whether it carries one of the pick's ends. That takes the threading twice
+// For each shaft, whether it carries an end of this parity. That takes the threading twice
 // through, since one of odd length starts again on an even end.
-fn shafts_of(draft: Draft, pick: Pick) -> List<Bool> {
+fn shafts_of(draft: Draft, parity: Parity) -> List<Bool> {
   proved require draft.is_complete()
 
   claim result.size == draft.shafts
   claim every end: Size {
-    if end % 2 == pick.first_end { result[draft.threading[end % draft.threading.size]] }
+    if end % 2 == parity.first_end { result[draft.threading[end % draft.threading.size]] }
   }
 
   claim every shaft, is_lifted in result {
-    if is_lifted {
-      any end: Size {
-        end % 2 == pick.first_end and draft.threading[end % draft.threading.size] == shaft
-      }
-    }
+    if is_lifted { carries(draft, shaft, parity) }
   }
 
   threading = draft.threading
-  ends = List.filled_by(threading.size, at => threading[(pick.first_end + 2 * at) % threading.size])
+  ends =
+    List.filled_by(threading.size, at => threading[(parity.first_end + 2 * at) % threading.size])
   prove every end: Size {
-    if end % 2 == pick.first_end {
+    if end % 2 == parity.first_end {
       ends[end / 2 % threading.size] == threading[end % threading.size]
     }
   } by {

@@ -9,11 +9,11 @@ proof fn alternate_ends_repeat(end: Size, threaded: Int) {
 }
 
 // There's only one way to tie a treadle for a hem pick.
-proof fn lifts_are_forced(draft: Draft, pick: Pick, lifts: [Bool]) {
-  require draft.alternates(lifts, pick.first_end)
+proof fn lifts_are_forced(draft: Draft, parity: Parity, lifts: [Bool]) {
+  require draft.alternates(lifts, parity.first_end)
 
   claim every other: List<Bool> {
-    if draft.alternates(other, pick.first_end) { other == lifts }
+    if draft.alternates(other, parity.first_end) { other == lifts }
   }
 }
 
