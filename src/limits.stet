@@ -3,7 +3,7 @@ import ./copies { Move, is_copy, turned }
 import ./draft { shafts_needed, treadles_needed }
 import ./floats { has_float, longest_float }
 import ./grid { Grid, Repeat }
-import ./likeness
+import ./proofs/likeness
 import ./soundness { holds_together, loose_threads }
 
 pub type Limit = Int where it >= 1

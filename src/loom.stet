@@ -2,7 +2,7 @@
 import ./copies { all_copies, is_copy }
 import ./draft { Draft, columns, rows, shafts_needed, treadles_needed }
 import ./grid { Grid, Place, Side, low_bits, max_side }
-import ./likeness
+import ./proofs/likeness
 import ./limits { Limits }
 import ./setup { Setup, Shaft, Threading, max_threading }
 

@@ -1,7 +1,7 @@
 // Proofs that the table of turns describes real cloth. The other claims about copies take that
 // table on trust, so these say what a weaver can do with a piece of cloth without looking at it.
-import ./copies { Move, Turn, is_copy, moves_to, turned }
-import ./grid { Grid, Place }
+import ../copies { Move, Turn, is_copy, moves_to, turned }
+import ../grid { Grid, Place }
 
 // The left edge becomes the top edge, and what was warp is now weft.
 pub spec fn is_quarter_turned(from: Grid, to: Grid) -> Bool {

@@ -1,10 +1,10 @@
 // Proofs about a length of cloth of any size. The program only judges one repeat, but it's the
 // whole cloth that mustn't fall apart or snag.
 import masks
-import ./floats { has_float, is_unbound, thread_has_float }
-import ./grid { Grid, Side, max_side }
-import ./limits { Limits }
-import ./soundness { Threads, holds_together, lifts_free }
+import ../floats { has_float, is_unbound, thread_has_float }
+import ../grid { Grid, Side, max_side }
+import ../limits { Limits }
+import ../soundness { Threads, holds_together, lifts_free }
 
 spec fn is_warp_up_in_cloth(grid: Grid, end: Int, pick: Int) -> Bool {
   end >= 0 and pick >= 0 and grid.is_warp_up(end % grid.repeat.ends, pick % grid.repeat.picks)

@@ -1,11 +1,11 @@
 // Proofs that a copy is as good a weave as its original. That's why it's enough to judge one copy
 // of each weave.
 import masks
-import ./copies { Move, is_copy, moves_to, origin, origins_undo, undoing_distance }
-import ./draft { columns, rows, shafts_needed, treadles_needed }
-import ./floats { has_float, is_unbound, thread_has_float }
-import ./grid { Grid, Place, Side, low_bits, max_side }
-import ./soundness { Threads, holds_together, lifts_free }
+import ../copies { Move, is_copy, moves_to, origin, origins_undo, undoing_distance }
+import ../draft { columns, rows, shafts_needed, treadles_needed }
+import ../floats { has_float, is_unbound, thread_has_float }
+import ../grid { Grid, Place, Side, low_bits, max_side }
+import ../soundness { Threads, holds_together, lifts_free }
 
 // What a move does to the order of the ends, or to that of the picks.
 spec data Order { is_reversed: Bool, distance: Place, size: Side } where distance < size
