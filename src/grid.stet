@@ -1,6 +1,8 @@
 // One repeat of a weave. Its columns are the warp threads, or ends, and its rows are the weft
 // threads, or picks. Each cell says which of the two lies on top there.
 
+part proofs/grid
+
 pub const max_side = 5
 
 pub type Side = Int where 1 <= it <= max_side
@@ -122,15 +124,6 @@ pub fn Grid.successor(self) -> Grid? {
 
   // With the bits outside the repeat set, a carry runs through them to the next pick.
   Grid { repeat: @repeat, cells: ((@cells | ~mask) + 1) & mask }
-}
-
-pub proof fn same_cells_are_equal(a: Grid, b: Grid) {
-  require a.repeat == b.repeat
-  require every x in 0..max_side, y in 0..max_side {
-    if x < a.repeat.ends and y < a.repeat.picks { a.is_warp_up(x, y) == b.is_warp_up(x, y) }
-  }
-
-  claim a.cells == b.cells by bits
 }
 
 // A repeat is written as ends by picks: "4x5".

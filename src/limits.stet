@@ -6,6 +6,8 @@ import ./grid { Grid, Repeat }
 import ./proofs/likeness
 import ./soundness { holds_together, loose_threads }
 
+part proofs/limits
+
 pub type Limit = Int where it >= 1
 
 pub data Limits { repeat: Repeat, shafts: Limit, treadles: Limit, float: Limit }
@@ -78,18 +80,4 @@ pub fn Limits.on_the_loom(self, grid: Grid) -> Grid {
   sideways = turned(grid, :quarter_right)
   proof copy_is_allowed(self, grid, sideways)
   sideways
-}
-
-pub proof fn copy_is_allowed(limits: Limits, a: Grid, b: Grid) {
-  require limits.allows_either_way(a), is_copy(a, b), a.repeat == b.repeat
-
-  claim limits.allows_either_way(b)
-
-  likeness.copy_holds_together(a, b)
-  likeness.copy_has_no_longer_float(a, b)
-  prove every move: Move {
-    if copies.moves_to(a, move, b) { limits.allows_either_way(b) }
-  } by {
-    likeness.move_needs_no_larger_loom(a, move, b)
-  }
 }

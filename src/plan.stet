@@ -2,6 +2,8 @@
 import ./draft { Draft, max_shafts, max_treadles }
 import ./grid { Grid }
 
+part proofs/plan
+
 // A weaver who threads `ends` ends as these lines say, and repeats that across a warp of any width,
 // makes the grid with no more than these shafts and treadles.
 pub spec fn is_plan_for(lines: [Text], grid: Grid, ends: Int, shafts: Int, treadles: Int) -> Bool {
@@ -152,14 +154,6 @@ fn treadling_line(label: Str, treadles: [Size]) -> Text {
   proof words_read_back(treadles.map(treadle => "{treadle + 1}"))
   prove words_after(label, "{label}{words}") == words.bytes.parts(' ')
   "{label}{words}"
-}
-
-proof fn words_read_back(words: [[u8]]) {
-  require words.size > 0, every word in words { not word.has(' ') }
-
-  claim words.join(" ").parts(' ') == words
-
-  if words.size > 1 { words_read_back(words[..words.size - 1]) }
 }
 
 spec fn is_tie(line: [u8], treadle: Int, lifts: [Bool]) -> Bool {

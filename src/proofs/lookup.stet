@@ -1,4 +1,49 @@
+// How the numbers that `find` gives compare with each other, and with those that `draw` takes.
 part of lookup
+
+// This holds however the two were typed, even if one is an oblong on its side.
+pub proof fn copies_are_found_alike(catalog: Catalog, a: Grid, b: Grid) {
+  require is_copy(a, b)
+
+  claim (number(catalog, a) succeeds) == (number(catalog, b) succeeds)
+  claim if number(catalog, a) returns first and number(catalog, b) returns second {
+    first == second
+  }
+
+  copies.copy_is_mutual(a, b)
+  copy_can_be_woven(catalog.limits, a, b)
+  copy_can_be_woven(catalog.limits, b, a)
+  if number(catalog, a) returns first and number(catalog, b) returns second {
+    if catalog.weave(first) is some(x) and catalog.weave(second) is some(y) {
+      // The two numbered weaves are copies of each other, by way of `a` and then `b`.
+      copies.copy_is_mutual(a, x)
+      copies.copy_of_copy(x, a, b)
+      copies.copy_of_copy(x, b, y)
+      nothing_is_counted_twice(catalog, first, second)
+    }
+  }
+}
+
+pub proof fn only_copies_share_a_number(catalog: Catalog, a: Grid, b: Grid) {
+  claim if number(catalog, a) returns first and number(catalog, b) returns second {
+    if first == second { is_copy(a, b) }
+  }
+
+  if number(catalog, a) returns first and number(catalog, b) returns second and first == second {
+    if catalog.weave(first) is some(drawn) {
+      copies.copy_is_mutual(b, drawn)
+      copies.copy_of_copy(a, drawn, b)
+    }
+  }
+}
+
+pub proof fn a_drawn_weave_is_found_under_its_number(catalog: Catalog, wanted: Int) {
+  claim if weave(catalog, wanted) returns drawn { number(catalog, drawn) == wanted }
+
+  if weave(catalog, wanted) returns drawn {
+    if number(catalog, drawn) returns found { nothing_is_counted_twice(catalog, wanted, found) }
+  }
+}
 
 // It's enough to judge one copy of what was typed, if it has the right repeat whenever any does.
 proof fn one_way_round_decides(limits: Limits, typed: Grid, grid: Grid) {

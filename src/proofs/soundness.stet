@@ -1,3 +1,4 @@
+// The search for loose threads misses no set that could lift free.
 part of soundness
 
 // Any set that lifts free is of one of the three kinds that `loose_threads` looks for.
