@@ -122,8 +122,8 @@ pub fn hemmed(draft: Draft, treadles: Int, keeps_tie_up: Bool) -> Draft {
   // Only the different picks count, since retying frees a treadle that's unused or tied like
   // another.
   picks = different_picks(draft, odd_shafts, even_shafts)
-  proof lifts_are_forced(draft, :odd, odd_shafts)
-  proof lifts_are_forced(draft, :even, even_shafts)
+  proof hem_pick_is_tied_one_way(draft, :odd, odd_shafts)
+  proof hem_pick_is_tied_one_way(draft, :even, even_shafts)
   proof each_pick_takes_one_treadle(picks, draft, odd_shafts, even_shafts)
   if picks.size > treadles { fail Refusal.too_few_treadles(picks.size) }
 

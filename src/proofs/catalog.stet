@@ -1,40 +1,7 @@
 // A weave is listed just once, as its lowest copy, and its copies are all numbered by that one.
 part of catalog
 
-proof fn lowest_is_listed(limits: Limits, grid: Grid, lowest: Grid) {
-  require is_copy(grid, lowest), grid.repeat == lowest.repeat, is_lowest(lowest)
-
-  claim is_listed(limits, lowest) == limits.allows_either_way(grid)
-
-  copies.copy_is_mutual(grid, lowest)
-  if limits.allows_either_way(grid) { copy_is_allowed(limits, grid, lowest) }
-
-  // Being a copy is mutual, so the same holds in the other direction.
-  if limits.allows_either_way(lowest) { copy_is_allowed(limits, lowest, grid) }
-}
-
-pub proof fn copies_get_one_number(catalog: Catalog, a: Grid, b: Grid) {
-  require is_copy(a, b), a.repeat == b.repeat
-
-  claim catalog.number_of(a) == catalog.number_of(b)
-
-  one_lowest(a, b, lowest_copy(a), lowest_copy(b))
-}
-
-pub proof fn shifting_keeps_the_number(catalog: Catalog, grid: Grid, across: Place, down: Place) {
-  require across < grid.repeat.ends, down < grid.repeat.picks
-
-  claim catalog.number_of(grid.shifted(across, down)) == catalog.number_of(grid)
-
-  prove copies.moves_to(
-    grid,
-    copies.Move { turn: :unturned, across, down },
-    grid.shifted(across, down),
-  )
-
-  copies_get_one_number(catalog, grid, grid.shifted(across, down))
-}
-
+// No two numbers stand for copies of one weave.
 pub proof fn nothing_is_counted_twice(catalog: Catalog, first: Int, second: Int) {
   claim if catalog.weave(first) is some(a) and catalog.weave(second) is some(b) and is_copy(a, b) {
     first == second
@@ -47,7 +14,31 @@ pub proof fn nothing_is_counted_twice(catalog: Catalog, first: Int, second: Int)
   }
 }
 
-pub proof fn nothing_is_left_out(catalog: Catalog, grid: Grid) {
+// These next three are about `Catalog.number_of`, which only numbers a grid that has the catalog's
+// repeat. `find` calls `lookup.number`, so what's promised of `find` is claimed in lookup.
+pub proof fn number_of_agrees_on_copies(catalog: Catalog, a: Grid, b: Grid) {
+  require is_copy(a, b), a.repeat == b.repeat
+
+  claim catalog.number_of(a) == catalog.number_of(b)
+
+  one_lowest(a, b, lowest_copy(a), lowest_copy(b))
+}
+
+pub proof fn number_of_ignores_a_shift(catalog: Catalog, grid: Grid, across: Place, down: Place) {
+  require across < grid.repeat.ends, down < grid.repeat.picks
+
+  claim catalog.number_of(grid.shifted(across, down)) == catalog.number_of(grid)
+
+  prove copies.moves_to(
+    grid,
+    copies.Move { turn: :unturned, across, down },
+    grid.shifted(across, down),
+  )
+
+  number_of_agrees_on_copies(catalog, grid, grid.shifted(across, down))
+}
+
+pub proof fn number_of_finds_an_allowed_grid(catalog: Catalog, grid: Grid) {
   require catalog.limits.allows_either_way(grid)
 
   claim catalog.number_of(grid) is some(number)
@@ -57,6 +48,18 @@ pub proof fn nothing_is_left_out(catalog: Catalog, grid: Grid) {
   if catalog.number_of(grid) is some(number) and catalog.weave(number) is some(drawn) {
     copies.copy_of_copy(grid, catalog.weaves[number - 1], drawn)
   }
+}
+
+proof fn lowest_is_listed(limits: Limits, grid: Grid, lowest: Grid) {
+  require is_copy(grid, lowest), grid.repeat == lowest.repeat, is_lowest(lowest)
+
+  claim is_listed(limits, lowest) == limits.allows_either_way(grid)
+
+  copies.copy_is_mutual(grid, lowest)
+  if limits.allows_either_way(grid) { copy_is_allowed(limits, grid, lowest) }
+
+  // Being a copy is mutual, so the same holds in the other direction.
+  if limits.allows_either_way(lowest) { copy_is_allowed(limits, lowest, grid) }
 }
 
 proof fn one_lowest(a: Grid, b: Grid, lowest_a: Grid, lowest_b: Grid) {

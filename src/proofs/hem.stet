@@ -9,7 +9,7 @@ proof fn alternate_ends_repeat(end: Size, threaded: Int) {
 }
 
 // There's only one way to tie a treadle for a hem pick.
-proof fn lifts_are_forced(draft: Draft, parity: Parity, lifts: [Bool]) {
+proof fn hem_pick_is_tied_one_way(draft: Draft, parity: Parity, lifts: [Bool]) {
   require draft.alternates(lifts, parity.first_end)
 
   claim every other: List<Bool> {
@@ -60,8 +60,8 @@ proof fn each_pick_needs_a_treadle(
 
   claim picks.size <= plan.treadles()
 
-  lifts_are_forced(draft, :odd, odd)
-  lifts_are_forced(draft, :even, even)
+  hem_pick_is_tied_one_way(draft, :odd, odd)
+  hem_pick_is_tied_one_way(draft, :even, even)
 
   // Each pick is on one of the plan's treadles, and no two can share one.
   prove every lifts in picks { plan.tie_up.has(lifts) }

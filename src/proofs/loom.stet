@@ -29,7 +29,7 @@ proof fn warp_repeats(end: Size, threaded: Int, ends: Side) {
 }
 
 // Whatever lifts make a row, `lifts_for` makes it too, and differs only in its empty shafts.
-proof fn lifts_are_forced(lifts: [Bool], threading: Threading, row: u32, ends: Side) {
+proof fn lifts_for_misses_no_row(lifts: [Bool], threading: Threading, row: u32, ends: Side) {
   require makes_row(lifts, threading, row, ends)
 
   spec found = lifts_for(threading, row, ends)
@@ -44,7 +44,7 @@ proof fn draft_has_each_row(draft: Draft, setup: Setup, grid: Grid, pick: Place)
 
   treadle = draft.treadling[pick]
   lifts = draft.tie_up[treadle]
-  lifts_are_forced(lifts, setup.threading, grid.row(pick), grid.repeat.ends)
+  lifts_for_misses_no_row(lifts, setup.threading, grid.row(pick), grid.repeat.ends)
   if setup.tie_up is some(given) {
     prove spares_empty_shafts(lifts, setup.threading)
     prove tied_lifts(setup.threading, given.treadles)[treadle] == lifts
