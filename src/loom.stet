@@ -1,7 +1,7 @@
 // What a loom can weave as it's already set up, and how to treadle it.
 import ./copies { all_copies, is_copy }
 import ./draft { Draft, columns, rows, shafts_needed, treadles_needed }
-import ./grid { Grid, Place, Side, low_bits, max_side }
+import ./grid { Grid, Place, Side, low_bits, max_side, same_threads }
 import ./proofs/likeness
 import ./limits { Limits }
 import ./setup { Setup, Shaft, Threading, max_threading }

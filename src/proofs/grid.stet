@@ -9,3 +9,12 @@ pub proof fn same_cells_are_equal(a: Grid, b: Grid) {
 
   claim a.cells == b.cells by bits
 }
+
+pub proof fn same_threads(a: u32, b: u32, size: Side) {
+  require a <= low_bits(size), b <= low_bits(size)
+  require every at in 0..max_side {
+    if at < size { has_bit32(a, at) == has_bit32(b, at) }
+  }
+
+  claim a == b by bits
+}

@@ -4,7 +4,7 @@ import masks
 import ../copies { Move, is_copy, moves_to, origin, origins_undo, undoing_distance }
 import ../draft { columns, rows, shafts_needed, treadles_needed }
 import ../floats { has_float, is_unbound, thread_has_float }
-import ../grid { Grid, Place, Side, low_bits, max_side }
+import ../grid { Grid, Place, Side, low_bits, max_side, same_threads }
 import ../soundness { Threads, holds_together, lifts_free }
 
 // What a move does to the order of the ends, or to that of the picks.
@@ -179,15 +179,6 @@ pub proof fn copy_has_no_longer_float(a: Grid, b: Grid) {
   }
 }
 
-proof fn same_bits(a: u32, b: u32, size: Side) {
-  require a <= low_bits(size)
-  require every place in 0..32 {
-    has_bit32(b, place) == (place < size and has_bit32(a, place))
-  }
-
-  claim a == b by bits
-}
-
 proof fn alike_threads_stay_alike(
   from: [u32],
   order: Order,
@@ -201,7 +192,7 @@ proof fn alike_threads_stay_alike(
 
   images = Set.of(from).keys().map(thread => reordered(thread, along, inverts))
   prove every at in 0..to.size { images.has(to[at]) } by {
-    same_bits(to[at], reordered(from[order.before(at)], along, inverts), along.size)
+    same_threads(to[at], reordered(from[order.before(at)], along, inverts), along.size)
   }
 
   pigeonhole(Set.of(to).keys(), thread => thread, images)

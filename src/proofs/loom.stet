@@ -67,15 +67,6 @@ proof fn one_treadle_makes_one_row(draft: Draft, grid: Grid, a: Place, b: Place)
   }
 }
 
-proof fn same_threads(a: u32, b: u32, size: Side) {
-  require a <= low_bits(size), b <= low_bits(size)
-  require every at in 0..max_side {
-    if at < size { has_bit32(a, at) == has_bit32(b, at) }
-  }
-
-  claim a == b by bits
-}
-
 proof fn each_row_needs_a_treadle(draft: Draft, grid: Grid) {
   require draft.weaves(grid)
 
