@@ -3,14 +3,14 @@ import ./draft { Draft }
 import ./floats { longest_float }
 import ./grid { Grid, Place, Side }
 import ./offer { Numbered }
-import ./plan { hem_lines, is_hem_for, is_plan_for, is_small, plan_lines }
+import ./plan { hem_lines, is_hem_for, is_plan_for, is_printable, plan_lines }
 
 const warp_cell = "██"
 const weft_cell = "░░"
 
 // A weave's heading, its chart, and the same plan in words.
 pub fn page(number: Int, count: Int, grid: Grid, draft: Draft) -> Text {
-  proved require draft.weaves(grid), draft.has_plain_hem(), is_small(draft)
+  proved require draft.weaves(grid), draft.has_plain_hem(), is_printable(draft)
 
   spec needs = "{draft.shafts} shafts, {draft.treadles()} treadles"
   claim longest_float(grid) is some(float)

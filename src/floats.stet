@@ -1,5 +1,5 @@
 // A float is a stretch where a thread passes unbound: over several threads in a row, or under them.
-import ./grid { Grid, Place, Side, max_side }
+import ./grid { Grid, Place, Side, low_bits, max_side }
 import ./soundness { Threads, holds_together, lifts_free }
 
 part proofs/floats

@@ -99,6 +99,8 @@ fn answer(command: Command, offer: Offer, has_hem: Bool) -> Text {
     }
     :find(grid) => {
       number = lookup.number(offer.catalog, grid)
+
+      // This refuses a weave that has a number but doesn't fit the set-up, just as `draw` does.
       _ = lookup.offered(offer, number)
       "{number}"
     }

@@ -9,7 +9,7 @@ import ./limits { Limits }
 import ./loom {
   Loom, fits, fitting_copy_is_allowed, has_fitting_copy, is_within, keeps, spares_empty_shafts,
 }
-import ./plan { is_small }
+import ./plan { is_printable }
 import ./setup { Setup }
 
 pub type Offer { pub readonly catalog: Catalog, pub readonly loom: Loom? }
@@ -83,7 +83,7 @@ pub fn Offer.count(self) -> Size {
 fn Offer.draft(self, grid: Grid) -> Draft {
   proved require if @loom is some(loom) { fits(grid, loom.setup, loom.limits) }
 
-  claim result.weaves(grid) and is_small(result)
+  claim result.weaves(grid) and is_printable(result)
   claim if @loom is some(loom) {
     result == loom.draft(grid) and keeps(result, loom.setup)
   } else {
@@ -116,7 +116,7 @@ pub fn Offer.draft_for(self, grid: Grid, has_hem: Bool) -> Draft {
   // With a hem or without, her loom can weave the plan as it's set up, and it gives the grid.
   claim if succeeds {
     result.weaves(grid)
-      and is_small(result)
+      and is_printable(result)
       and result.shafts <= limits.shafts
       and result.treadles() <= limits.treadles
   }

@@ -106,13 +106,13 @@ spec fn lists_treadles(line: [u8], label: [u8], treadles: [Size]) -> Bool {
     and every at, treadle in treadles { number_in(words_after(label, line)[at]) == treadle + 1 }
 }
 
-// Each of the draft's numbers is one digit, apart from treadle 10.
-pub spec fn is_small(draft: Draft) -> Bool {
+// The page has room for one digit in each of the draft's numbers, apart from treadle 10.
+pub spec fn is_printable(draft: Draft) -> Bool {
   draft.shafts <= max_shafts and draft.treadles() <= max_treadles
 }
 
 pub fn plan_lines(draft: Draft) -> List<Text> {
-  proved require draft.is_complete(), is_small(draft), draft.treadling.size > 0
+  proved require draft.is_complete(), is_printable(draft), draft.treadling.size > 0
 
   claim result.size == draft.treadles() + 2
   claim lists(result[0], "Threading, left to right: ", draft.threading)
@@ -133,7 +133,7 @@ pub fn plan_lines(draft: Draft) -> List<Text> {
 
 // The line that follows the plan, if the draft has a hem.
 pub fn hem_lines(draft: Draft) -> List<Text> {
-  proved require draft.has_plain_hem(), is_small(draft)
+  proved require draft.has_plain_hem(), is_printable(draft)
 
   claim if draft.hem is some(hem) {
     result.size == 1 and lists_treadles(result[0], "Hem treadling: ", [hem.odd, hem.even])

@@ -36,12 +36,13 @@ pub proof fn sound_weave_binds_every_thread(grid: Grid) {
 
   claim not has_float(grid, max_side)
 
+  every_thread = low_bits(max_side)
   prove every y in 0..grid.repeat.picks {
     not thread_has_float(grid.row(y), grid.repeat.ends, max_side)
   } by {
     endless_float_stays_on_one_face(grid.row(y), grid.repeat.ends)
     prove not lifts_free(grid, Threads { ends: 0, picks: u32(1) << y })
-    prove not lifts_free(grid, Threads { ends: 31, picks: ~(u32(1) << y) })
+    prove not lifts_free(grid, Threads { ends: every_thread, picks: ~(u32(1) << y) })
   }
 
   prove every x in 0..grid.repeat.ends {
@@ -49,7 +50,7 @@ pub proof fn sound_weave_binds_every_thread(grid: Grid) {
   } by {
     endless_float_stays_on_one_face(grid.column(x), grid.repeat.picks)
     prove not lifts_free(grid, Threads { ends: u32(1) << x, picks: 0 })
-    prove not lifts_free(grid, Threads { ends: ~(u32(1) << x), picks: 31 })
+    prove not lifts_free(grid, Threads { ends: ~(u32(1) << x), picks: every_thread })
   }
 }
 
