@@ -15,8 +15,10 @@ pub proof fn copies_are_found_alike(catalog: Catalog, a: Grid, b: Grid) {
   copy_can_be_woven(catalog.limits, b, a)
   if number(catalog, a) returns first and number(catalog, b) returns second {
     if catalog.weave(first) is some(x) and catalog.weave(second) is some(y) {
-      // The two numbered weaves are copies of each other, by way of `a` and then `b`.
+      // The first numbered weave has `a` as a copy.
       copies.copy_is_mutual(a, x)
+
+      // So the two numbered weaves are copies of each other, by way of `a` and then `b`.
       copies.copy_of_copy(x, a, b)
       copies.copy_of_copy(x, b, y)
       nothing_is_counted_twice(catalog, first, second)
