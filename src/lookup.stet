@@ -3,10 +3,10 @@ import ./catalog { Catalog, nothing_is_counted_twice }
 import ./copies { is_copy, turned }
 import ./draft { shafts_needed, treadles_needed }
 import ./grid { Grid, max_side }
-import ./proofs/likeness
 import ./limits { Limits, copy_is_allowed }
 import ./loom { Loom, has_fitting_copy }
 import ./offer { Offer }
+import ./proofs/likeness
 import ./setup { Setup }
 import ./soundness { Threads, holds_together, loose_threads }
 

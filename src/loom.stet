@@ -2,8 +2,8 @@
 import ./copies { all_copies, is_copy }
 import ./draft { Draft, columns, rows, shafts_needed, treadles_needed }
 import ./grid { Grid, Place, Side, low_bits, max_side, same_threads }
-import ./proofs/likeness
 import ./limits { Limits }
+import ./proofs/likeness
 import ./setup { Setup, Shaft, Threading, max_threading }
 
 part proofs/loom
